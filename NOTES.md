@@ -1,0 +1,26 @@
+# Notes
+
+## Open questions for the owner
+SPEC.md is a short brief, so these were decided here.
+
+- **What does the spacecraft cost to run?** The brief gives no numbers. The battery, the memory and
+  the cost of each step are invented. Sunlight refills the battery and the downlink empties the
+  memory, both at a steady rate.
+- **May planners add to a plan that a report has put in trouble?** Yes, if the new step is safe
+  itself and leaves no other step shorter than it was. Refusing everything would stop all work
+  over a sent step that nobody can change.
+- **Does a report confirm the steps before it?** No, only the step at its own minute. The earlier
+  steps' numbers are still predictions, so those steps stay `sent` until each has its own report.
+- **Who moves the clock?** The instructor, who can hold it, run it at any speed or skip ahead.
+
+## Rules that must always hold
+1. Nobody adds, moves or drops a step at a moment that a command can no longer reach, and a step
+   that has been sent never becomes editable again.
+2. A number that is labeled confirmed is one that the instructor reported, and it never changes.
+3. No planner learns anything from a report before light could have brought it home.
+4. No edit drains the predicted battery below its reserve or overflows the memory, at that step or
+   at any later one. Where a report has already done so, no edit makes it worse.
+5. Every console is shown the same plan, predicted from the reports that have arrived, with each
+   step that is in trouble marked.
+6. Only planners change the plan, and only instructors report or move the clock.
+7. Nothing that the server has acknowledged or shown is lost in a crash.
