@@ -1,0 +1,11 @@
+expect parse_command("ADD 1:00 turn -180") == some(:add(60, :turn(-180)))
+expect parse_command("add 0:21 PHOTO 100") == some(:add(21, :photo(100)))
+expect parse_command("  ADD  2:03  sample ") == some(:add(123, :sample))
+
+test "a step that's malformed or out of range isn't a command" {
+  action = each("", "turn", "turn 0", "turn 181", "photo 0", "photo 101", "sample 1", "dance")
+  expect parse_command("ADD 1:00 {action}") is none
+  expect parse_command("ADD soon sample") is none
+}
+
+test "no line makes the parser panic" (line: List<u8>) { _ = parse_command(line) }

@@ -1,0 +1,14 @@
+// Why a well-formed request was refused. A refused request changes nothing.
+import ./minutes { Minute }
+
+pub type Refusal = too_late(sent_through: Int) | taken(at: Minute) | full
+
+// The first word is for programs, and the rest is for people.
+pub fn Refusal.explain(self) -> Text {
+  match self {
+    :too_late(sent_through) =>
+      "too-late commands have already left for every minute through {minutes.format(sent_through)}"
+    :taken(at) => "taken there is already a step at {minutes.format(at)}"
+    :full => "full the timeline has no room for more"
+  }
+}

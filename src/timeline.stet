@@ -1,0 +1,47 @@
+// The saved state of a rehearsal, and every way that it can change. Nothing here waits.
+import server/saved_state
+import server/store
+import ./craft { Action }
+import ./minutes { Minute }
+import ./refusal { Refusal }
+
+const max_steps = 2_000
+
+pub type Delay = Minute where it >= 1
+pub type StepId = Int where it >= 1
+
+pub data Step { id: StepId, action: Action }
+
+pub type Timeline {
+  pub readonly now: Minute = 0,
+  pub readonly delay: Delay = 20,  // How long light takes, one way.
+  pub readonly steps: store.Table<Minute, Step> = store.Table(max_rows: max_steps),
+  next_id: StepId = 1,
+}
+
+pub Timeline is store.Tables { may edit }
+
+pub Timeline is saved_state.Stored {
+  fn rules(_before: Timeline, _after: Timeline, edit _tx: saved_state.Tx) {}
+}
+
+pub const database = saved_state.Database<Timeline>.new()
+
+// The last minute that a command can no longer reach. Part of the current minute has gone, so a
+// command that left now would arrive just after this one had begun.
+pub fn Timeline.sent_through(self) -> Int { @now + @delay }
+
+fn Timeline.check_reachable(self, at: Minute) {
+  if at <= @sent_through() { fail Refusal.too_late(@sent_through()) }
+}
+
+pub fn Timeline.add_step(edit self, at: Minute, action: Action) -> StepId {
+  @check_reachable(at)
+  if @steps.has(at) { fail Refusal.taken(at) }
+  if @steps.size() >= max_steps { fail Refusal.full }
+
+  id = @next_id
+  @next_id += 1
+  @steps.insert(at, Step { id, action })
+  id
+}
