@@ -1,4 +1,4 @@
-// timeline --listen HOST:PORT [--data DIR]
+// TOKENS=NAME:TOKEN,... timeline --listen HOST:PORT --instructor NAME [--data DIR]
 //
 // Keeps the shared plan for a rehearsal with a distant spacecraft. README.md has the protocol.
 import cli
@@ -8,20 +8,24 @@ import tasks
 import server/listener
 import server/saved_state
 import ./talk
+import ./team { Team }
 import ./timeline { database }
 
-data Options is cli.Cli {
-  listen: net.Address,  // where consoles connect
-  data: cli.File?,      // the folder that holds this rehearsal (data by default)
+data Options {
+  listen: net.Address,     // where consoles connect
+  instructor: List<Text>,  // who in TOKENS is an instructor
+  data: cli.File?,         // the folder that holds this rehearsal (data by default)
 }
 
-fn serve(address: net.Address) {
+Options is cli.Cli { instructor as "--instructor" }
+
+fn serve(address: net.Address, members: Team) {
   has_listened = listener.serve(
     address.host,
     address.port,
     talk.options,
     port => Console.line("listening on {address.line_with_port(port)}"),
-    connection => talk.handle_connection(edit connection),
+    connection => talk.handle_connection(edit connection, members),
     talk.send_goodbye,
   )
   if not has_listened { tasks.quit(1) }
@@ -30,8 +34,9 @@ fn serve(address: net.Address) {
 fn main() {
   system.private_file_modes()  // so that this machine's other users can't read what it saves
   options = cli.read<Options>("timeline")
+  members = team.from_env(options.instructor)
   folder: Path = options.data?.path() else "data"
   with saved_state.Store = database.open_in(folder) {
-    database.upkeep().run(() => serve(options.listen))
+    database.upkeep().run(() => serve(options.listen, members))
   }
 }

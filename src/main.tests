@@ -1,11 +1,29 @@
 // These tests run the real main on a simulated network, disk and clock.
 import tasks
-import server/scenarios { power_loss, start, write_bytes }
+import server/scenarios { close, power_loss, start, write_bytes }
 
 with scenarios
 
+const tokens = "TOKENS=ann:ann-0123456789abcdef,bo:bo-0123456789abcdef,ivy:ivy-0123456789abcdef"
+
+// Ann and Bo are planners, and Ivy is the instructor. Each has a connection of that name.
 fn with_server(scenario: fn()) {
-  scenarios.run(main, settings: ["--listen", "127.0.0.1:8090"], scenario)
+  settings: List<Str> = [tokens, "--listen", "127.0.0.1:8090", "--instructor", "ivy"]
+  scenarios.run(main, settings: settings, () => {
+    sign_everyone_in()
+    scenario()
+  })
+}
+
+fn sign_everyone_in() {
+  for (name, role) in [("ann", "planner"), ("bo", "planner"), ("ivy", "instructor")] {
+    expect ask(name, "LOGIN {name}-0123456789abcdef") == "OK {name} {role}"
+  }
+}
+
+fn reconnect() {
+  for name in ["ann", "bo", "ivy"] { close(name) }
+  sign_everyone_in()
 }
 
 // Sends a line on the named connection, which stays open, and returns the reply.
@@ -34,6 +52,7 @@ test "an acknowledged step survives a power failure" {
     expect ask("ann", "ADD 1:00 sample") == "OK 1"
     power_loss()
     start([])
+    reconnect()
     expect ask("bo", "ADD 1:00 turn 5").starts_with("ERR taken")
     expect ask("bo", "ADD 1:01 turn 5") == "OK 2"
   })
@@ -44,5 +63,27 @@ test "a line that's too long ends the connection" {
     reply = write_bytes("ann", "x".repeat(600), 1s)
     expect reply.bytes() == "BYE that line is too long\n"
     expect reply.is_closed()
+  })
+}
+
+test "a stranger is turned away, and the lines after their first aren't run" {
+  with_server(() => {
+    for (first_line, goodbye) in [
+      ("LOGIN ann", "BYE wrong token\n"),
+      ("ADD 1:00 sample", "BYE begin with LOGIN and your token\n"),
+    ] {
+      reply = write_bytes(first_line, "{first_line}\nADD 1:00 sample\n", 1s)
+      expect reply.bytes() == goodbye
+      expect reply.is_closed()
+    }
+
+    expect ask("ann", "ADD 1:00 sample") == "OK 1"
+  })
+}
+
+test "a typing mistake doesn't end a member's session, and an instructor can't plan" {
+  with_server(() => {
+    expect ask("ivy", "\nADD soon").starts_with("ERR syntax")
+    expect ask("ivy", "ADD 1:00 sample") == "ERR forbidden that command is for planners"
   })
 }

@@ -2,7 +2,15 @@
 import ./craft { Action, Degrees, Frames }
 import ./minutes { Minute }
 
+pub const usage = "ADD H:MM turn DEGREES|photo FRAMES|sample"
+
 pub type Command = add(at: Minute, action: Action)
+
+// Returns the token in a LOGIN line.
+pub fn parse_login(line: [u8]) -> Str? {
+  (verb, token) = (try line.utf8()).trim().cut(' ')
+  if verb.equals_no_case_ascii("login") { (try token).trim() } else { none }
+}
 
 pub fn parse_command(line: [u8]) -> Command? {
   text = (try line.utf8()).lower_ascii()

@@ -1,3 +1,7 @@
+expect parse_login("login  Secret-Token ") == "Secret-Token"
+expect parse_login("LOGIN") is none
+expect parse_login("ADD 1:00 sample") is none
+
 expect parse_command("ADD 1:00 turn -180") == some(:add(60, :turn(-180)))
 expect parse_command("add 0:21 PHOTO 100") == some(:add(21, :photo(100)))
 expect parse_command("  ADD  2:03  sample ") == some(:add(123, :sample))
@@ -8,4 +12,7 @@ test "a step that's malformed or out of range isn't a command" {
   expect parse_command("ADD soon sample") is none
 }
 
-test "no line makes the parser panic" (line: List<u8>) { _ = parse_command(line) }
+test "no line makes the parser panic" (line: List<u8>) {
+  _ = parse_login(line)
+  _ = parse_command(line)
+}

@@ -1,11 +1,13 @@
 // Why a well-formed request was refused. A refused request changes nothing.
 import ./minutes { Minute }
+import ./team { Role }
 
-pub type Refusal = too_late(sent_through: Int) | taken(at: Minute) | full
+pub type Refusal = needs_role(Role) | too_late(sent_through: Int) | taken(at: Minute) | full
 
 // The first word is for programs, and the rest is for people.
 pub fn Refusal.explain(self) -> Text {
   match self {
+    :needs_role(role) => "forbidden that command is for {role.name}s"
     :too_late(sent_through) =>
       "too-late commands have already left for every minute through {minutes.format(sent_through)}"
     :taken(at) => "taken there is already a step at {minutes.format(at)}"

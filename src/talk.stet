@@ -3,32 +3,58 @@ import error
 import net
 import server/listener
 import server/rules
-import ./protocol { Command }
+import ./commands
+import ./protocol
 import ./refusal { Refusal }
+import ./team { Member, Team }
 import ./timeline { database }
 
 const max_line_size = 512
 
 pub const options: listener.Options = listener.Options {
+  idle_timeout: 60s,  // This is the time to sign in.
   request_read_timeout: 30s,
   shutdown_timeout: 4s,
   files_per_connection: 0,
 }
 
-pub fn handle_connection(edit connection: listener.Connection) {
+pub fn handle_connection(edit connection: listener.Connection, members: Team) {
+  member = sign_in(edit connection, members) else return
+  connection.idle_timeout = forever  // A console may only watch. TCP keepalive drops a dead one.
   loop {
     connection.mark_idle()  // A shutdown doesn't wait for a connection that is between requests.
     line = connection.read_line(max_line_size)
-
-    // A bad line closes the connection, since the client may be speaking some other protocol.
-    command = protocol.parse_command(line) else return connection.send("ERR syntax\n")
-    connection.send("{reply_to(command)}\n")
+    if not line.trim().is_empty() { connection.send("{reply_to(member, line)}\n") }
   }
 }
 
-fn reply_to(command: Command) -> Text {
-  :add(at, action) = command
-  database.change(rules.no_caller(), (state, _) => "OK {state.add_step(at, action)}") catch e {
+// A stranger gets one line, since they may be guessing tokens or speaking some other protocol.
+fn sign_in(edit connection: listener.Connection, members: Team) -> Member? {
+  connection.mark_idle()
+  line = connection.read_line(max_line_size)
+  token = protocol.parse_login(line) else {
+    connection.send("BYE begin with LOGIN and your token\n")
+    return none
+  }
+
+  match members.identify(connection.socket, token) {
+    :valid(member) => {
+      connection.send("OK {member.name} {member.role.name}\n")
+      return member
+    }
+    :invalid => connection.send("BYE wrong token\n")
+    :try_later => connection.send("BYE too many wrong tokens, so try later\n")
+  }
+
+  none
+}
+
+fn reply_to(member: Member, line: [u8]) -> Text {
+  command = protocol.parse_command(line) else return "ERR syntax the commands are {protocol.usage}"
+  database.change(
+    rules.no_caller(),
+    (state, _) => commands.run(edit state, member, command),
+  ) catch e {
     match e {
       Refusal(reason) => "ERR {reason.explain()}"
       error.Error(failure) => reply_to_failed_save(failure)

@@ -4,13 +4,14 @@ import server/store
 import ./craft { Action }
 import ./minutes { Minute }
 import ./refusal { Refusal }
+import ./team { Name }
 
 const max_steps = 2_000
 
 pub type Delay = Minute where it >= 1
 pub type StepId = Int where it >= 1
 
-pub data Step { id: StepId, action: Action }
+pub data Step { id: StepId, author: Name, action: Action }
 
 pub type Timeline {
   pub readonly now: Minute = 0,
@@ -35,13 +36,13 @@ fn Timeline.check_reachable(self, at: Minute) {
   if at <= @sent_through() { fail Refusal.too_late(@sent_through()) }
 }
 
-pub fn Timeline.add_step(edit self, at: Minute, action: Action) -> StepId {
+pub fn Timeline.add_step(edit self, author: Name, at: Minute, action: Action) -> StepId {
   @check_reachable(at)
   if @steps.has(at) { fail Refusal.taken(at) }
   if @steps.size() >= max_steps { fail Refusal.full }
 
   id = @next_id
   @next_id += 1
-  @steps.insert(at, Step { id, action })
+  @steps.insert(at, Step { id, author, action })
   id
 }
