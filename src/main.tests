@@ -47,6 +47,21 @@ test "when two planners want the same minute at once, one of them gets it" {
   })
 }
 
+test "when two planners want the last of the battery at once, one of them gets it" {
+  with_server(() => {
+    for at in ["1:00", "1:01"] { expect ask("ann", "ADD {at} sample").starts_with("OK") }
+    replies = simulate(
+      only: [],
+      () => tasks.map(
+        [("ann", "1:30"), ("bo", "1:31")],
+        ((name, at)) => ask(name, "ADD {at} sample"),
+      ),
+    )
+    expect replies.sorted()
+      == ["ERR battery the step at 1:31 would end 238 Wh below the reserve", "OK 3"]
+  })
+}
+
 test "an acknowledged step survives a power failure" {
   with_server(() => {
     expect ask("ann", "ADD 1:00 sample") == "OK 1"

@@ -2,7 +2,13 @@
 import ./minutes { Minute }
 import ./team { Role }
 
-pub type Refusal = needs_role(Role) | too_late(sent_through: Int) | taken(at: Minute) | full
+pub type Refusal =
+  | needs_role(Role)
+  | too_late(sent_through: Int)
+  | taken(at: Minute)
+  | battery(at: Minute, short_by: Int)
+  | memory(at: Minute, short_by: Int)
+  | full
 
 // The first word is for programs, and the rest is for people.
 pub fn Refusal.explain(self) -> Text {
@@ -11,6 +17,10 @@ pub fn Refusal.explain(self) -> Text {
     :too_late(sent_through) =>
       "too-late commands have already left for every minute through {minutes.format(sent_through)}"
     :taken(at) => "taken there is already a step at {minutes.format(at)}"
+    :battery(at, short_by) =>
+      "battery the step at {minutes.format(at)} would end {short_by} Wh below the reserve"
+    :memory(at, short_by) =>
+      "memory the step at {minutes.format(at)} would overflow the memory by {short_by} MB"
     :full => "full the timeline has no room for more"
   }
 }

@@ -2,6 +2,7 @@
 import server/saved_state
 import server/store
 import ./craft { Action }
+import ./forecast { Row, Step, StepId }
 import ./minutes { Minute }
 import ./refusal { Refusal }
 import ./team { Name }
@@ -9,9 +10,6 @@ import ./team { Name }
 const max_steps = 2_000
 
 pub type Delay = Minute where it >= 1
-pub type StepId = Int where it >= 1
-
-pub data Step { id: StepId, author: Name, action: Action }
 
 pub type Timeline {
   pub readonly now: Minute = 0,
@@ -32,6 +30,8 @@ pub const database = saved_state.Database<Timeline>.new()
 // command that left now would arrive just after this one had begun.
 pub fn Timeline.sent_through(self) -> Int { @now + @delay }
 
+pub fn Timeline.rows(self) -> List<Row> { forecast.predict(@steps.all().to_list()) }
+
 fn Timeline.check_reachable(self, at: Minute) {
   if at <= @sent_through() { fail Refusal.too_late(@sent_through()) }
 }
@@ -41,8 +41,16 @@ pub fn Timeline.add_step(edit self, author: Name, at: Minute, action: Action) ->
   if @steps.has(at) { fail Refusal.taken(at) }
   if @steps.size() >= max_steps { fail Refusal.full }
 
-  id = @next_id
-  @next_id += 1
-  @steps.insert(at, Step { id, author, action })
-  id
+  step = Step { id: @next_id, author, action }
+  var draft = copy self
+  draft.steps.insert(at, step)
+  draft.next_id += 1
+  @adopt(draft)
+  step.id
+}
+
+// Takes on an edited plan, unless it makes new trouble.
+fn Timeline.adopt(edit self, take draft: Timeline) {
+  forecast.check_no_new_trouble(@rows(), draft.rows())
+  self = draft
 }
