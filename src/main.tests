@@ -1,6 +1,8 @@
 // These tests run the real main on a simulated network, disk and clock.
 import tasks
-import server/scenarios { close, power_loss, start, write_bytes }
+import server/scenarios {
+  close, power_loss, send_sigterm, start, wait, write_bytes, write_bytes_until,
+}
 
 with scenarios
 
@@ -26,9 +28,32 @@ fn reconnect() {
   sign_everyone_in()
 }
 
-// Sends a line on the named connection, which stays open, and returns the reply.
+// Sends text on the named connection, which stays open, and returns the lines that have arrived.
+fn exchange(console: Str, text: Str) -> List<Text> {
+  write_bytes(console, text, 2s).bytes().utf8_lossy().lines().map(line => "{line}")
+}
+
+fn updates(console: Str) -> List<Text> { exchange(console, "") }
+
+// Returns the reply to a line without the updates around it, or "" if there was none.
 fn ask(console: Str, line: Str) -> Text {
-  write_bytes(console, "{line}\n", 10s).bytes().utf8_lossy().trim_end()
+  received =
+    write_bytes_until(console, "{line}\n", 10s, so_far => find_reply(so_far.bytes()) is not none)
+  find_reply(received.bytes()) else ""
+}
+
+fn find_reply(received: [u8]) -> Text? {
+  text = received.utf8_lossy()
+  reply = try text.lines().first_where(line => line.starts_with("OK") or line.starts_with("ERR"))
+  "{reply}"
+}
+
+// Everything that a console which signs in now is shown.
+fn whole_timeline() -> List<Text> {
+  lines = exchange("newcomer", "LOGIN bo-0123456789abcdef\n")
+  close("newcomer")
+  expect lines.first() == "OK bo planner"
+  copy lines[1..]
 }
 
 test "a step is accepted only for a minute that a command can still reach" {
@@ -100,5 +125,35 @@ test "a typing mistake doesn't end a member's session, and an instructor can't p
   with_server(() => {
     expect ask("ivy", "\nADD soon").starts_with("ERR syntax")
     expect ask("ivy", "ADD 1:00 sample") == "ERR forbidden that command is for planners"
+  })
+}
+
+test "every console is sent the lines that an edit changed, and a newcomer all of them" {
+  with_server(() => {
+    summary = "NOW 0:00 delay=0:20 sent-through=0:20"
+    for line in ["ADD 0:30 turn -90", "ADD 1:10 photo 5"] { _ = ask("ann", line) }
+    for name in ["bo", "ivy"] { _ = updates(name) }
+
+    changed: List<Text> = [
+      "AT 1:00 editable step=3 by=ann action=sample predicted battery=750 free=1600",
+      "AT 1:10 editable step=2 by=ann action=photo:5 predicted battery=760 free=1550",
+      summary,
+    ]
+    expect exchange("ann", "ADD 1:00 sample\n") == ["OK 3"] + changed
+    for name in ["bo", "ivy"] { expect updates(name) == changed }
+    expect whole_timeline()
+      == ["AT 0:30 editable step=1 by=ann action=turn:-90 predicted battery=970 free=2000"]
+        + changed
+
+    expect ask("ann", "ADD 1:00 sample").starts_with("ERR")
+    expect updates("bo").is_empty()
+  })
+}
+
+test "a console that only watches stays connected, and is told when the server stops" {
+  with_server(() => {
+    wait(2h)
+    send_sigterm()
+    expect updates("bo") == ["BYE the server is stopping"]
   })
 }

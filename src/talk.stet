@@ -1,9 +1,11 @@
-// Handles one console's connection. A command gets its reply only once it's safely on disk.
+// Handles one console's connection. A command gets its reply only once it's safely on disk, and a
+// console is only shown what's on disk.
 import error
 import net
 import server/listener
 import server/rules
 import ./commands
+import ./mirror { Mirror }
 import ./protocol
 import ./refusal { Refusal }
 import ./team { Member, Team }
@@ -21,9 +23,17 @@ pub const options: listener.Options = listener.Options {
 pub fn handle_connection(edit connection: listener.Connection, members: Team) {
   member = sign_in(edit connection, members) else return
   connection.idle_timeout = forever  // A console may only watch. TCP keepalive drops a dead one.
+  var mirror = Mirror.new()
   loop {
+    update = mirror.catch_up(database.state())
+    connection.send(update)
+    news = database.watch(state => mirror.is_behind(state)) catch e {
+      Log.line("can't watch the timeline: {e}")
+      fail listener.EndReason.aborted
+    }
+
     connection.mark_idle()  // A shutdown doesn't wait for a connection that is between requests.
-    line = connection.read_line(max_line_size)
+    line = connection.read_line_or(max_line_size, news.key, () => news.is_due()) else continue
     if not line.trim().is_empty() { connection.send("{reply_to(member, line)}\n") }
   }
 }

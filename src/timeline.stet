@@ -16,11 +16,16 @@ pub type Timeline {
   pub readonly delay: Delay = 20,  // How long light takes, one way.
   pub readonly steps: store.Table<Minute, Step> = store.Table(max_rows: max_steps),
   next_id: StepId = 1,
+  pub readonly revision: Size = 0,  // This counts the saved changes, so consoles can wait for one.
 }
 
 pub Timeline is store.Tables { may edit }
 
 pub Timeline is saved_state.Stored {
+  fn add_to_change(_before: Timeline, edit after: Timeline, edit _tx: saved_state.Tx) {
+    after.revision += 1
+  }
+
   fn rules(_before: Timeline, _after: Timeline, edit _tx: saved_state.Tx) {}
 }
 
