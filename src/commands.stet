@@ -7,6 +7,7 @@ import ./timeline { Timeline }
 fn role_for(command: Command) -> Role {
   match command {
     :add(_, _) => :planner
+    :delay(_) | :speed(_) | :skip(_) => :instructor
   }
 }
 
@@ -14,6 +15,11 @@ fn role_for(command: Command) -> Role {
 pub fn run(edit state: Timeline, member: Member, command: Command) -> Text {
   if member.role != role_for(command) { fail Refusal.needs_role(role_for(command)) }
   match command {
-    :add(at, action) => "OK {state.add_step(member.name, at, action)}"
+    :add(at, action) => return "OK {state.add_step(member.name, at, action)}"
+    :delay(delay) => state.set_delay(delay)
+    :speed(speed) => state.set_speed(speed)
+    :skip(to) => state.skip_to(to)
   }
+
+  "OK"
 }

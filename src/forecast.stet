@@ -8,17 +8,26 @@ pub type StepId = Int where it >= 1
 
 pub data Step { id: StepId, author: Name, action: Action }
 
+pub type Phase = editable | sent
+
 // A minute at which something happens, with the levels once it has.
-pub data Row { at: Minute, step: Step, levels: Levels }
+pub data Row { at: Minute, step: Step, phase: Phase, levels: Levels }
 
 // The steps are in order of time.
-pub fn predict(steps: [(Minute, Step)]) -> List<Row> {
+pub fn predict(steps: [(Minute, Step)], sent_through: Int) -> List<Row> {
   var rows = List<Row>()
   for (at, step) in steps {
-    rows.push(Row { at, step, levels: levels_at(at, rows.last()).after_doing(step.action) })
+    phase: Phase = if at > sent_through { :editable } else { :sent }
+    levels = levels_at(at, rows.last()).after_doing(step.action)
+    rows.push(Row { at, step, phase, levels })
   }
 
   rows
+}
+
+// The levels that the spacecraft is predicted to have at this minute.
+pub fn levels_now(rows: [Row], now: Minute) -> Levels {
+  levels_at(now, rows.last_where(row => row.at <= now))
 }
 
 // The levels at a minute, if nothing has happened since `previous`.

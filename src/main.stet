@@ -9,6 +9,7 @@ import server/listener
 import server/saved_state
 import ./talk
 import ./team { Team }
+import ./ticker
 import ./timeline { database }
 
 data Options {
@@ -27,6 +28,7 @@ fn serve(address: net.Address, members: Team) {
     port => Console.line("listening on {address.line_with_port(port)}"),
     connection => talk.handle_connection(edit connection, members),
     talk.send_goodbye,
+    background: ticker.run,
   )
   if not has_listened { tasks.quit(1) }
 }

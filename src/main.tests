@@ -1,7 +1,7 @@
 // These tests run the real main on a simulated network, disk and clock.
 import tasks
 import server/scenarios {
-  close, power_loss, send_sigterm, start, wait, write_bytes, write_bytes_until,
+  close, kill, move_clock, power_loss, send_sigterm, start, wait, write_bytes, write_bytes_until,
 }
 
 with scenarios
@@ -54,6 +54,11 @@ fn whole_timeline() -> List<Text> {
   close("newcomer")
   expect lines.first() == "OK bo planner"
   copy lines[1..]
+}
+
+fn mission_time() -> Text {
+  summary = whole_timeline().last() else panic("there's no NOW line")
+  "{summary.words().get(1) else panic("there's no time")}"
 }
 
 test "a step is accepted only for a minute that a command can still reach" {
@@ -130,7 +135,7 @@ test "a typing mistake doesn't end a member's session, and an instructor can't p
 
 test "every console is sent the lines that an edit changed, and a newcomer all of them" {
   with_server(() => {
-    summary = "NOW 0:00 delay=0:20 sent-through=0:20"
+    summary = "NOW 0:00 speed=0 delay=0:20 sent-through=0:20 predicted battery=1000 free=2000"
     for line in ["ADD 0:30 turn -90", "ADD 1:10 photo 5"] { _ = ask("ann", line) }
     for name in ["bo", "ivy"] { _ = updates(name) }
 
@@ -155,5 +160,52 @@ test "a console that only watches stays connected, and is told when the server s
     wait(2h)
     send_sigterm()
     expect updates("bo") == ["BYE the server is stopping"]
+  })
+}
+
+test "as the clock runs, consoles see a step become sent" {
+  with_server(() => {
+    expect ask("ann", "ADD 0:21 sample") == "OK 1"
+    expect ask("ann", "SPEED 1") == "ERR forbidden that command is for instructors"
+    expect ask("ivy", "SPEED 1") == "OK"
+    wait(55s)
+    expect mission_time() == "0:00"
+    _ = updates("bo")
+
+    wait(10s)
+    expect updates("bo") == [
+      "AT 0:21 sent step=1 by=ann action=sample predicted battery=750 free=1600",
+      "NOW 0:01 speed=1 delay=0:20 sent-through=0:21 predicted battery=1000 free=2000",
+    ]
+  })
+}
+
+test "mission time ignores the machine's date, and stands still while held or down" {
+  with_server(() => {
+    expect ask("ivy", "SPEED 6") == "OK"
+    wait(25s)
+    move_clock(each(-3h, 3h))
+    wait(10s)
+    expect mission_time() == "0:03"
+
+    kill()
+    wait(1h)
+    start([])
+    reconnect()
+    wait(12s)
+    expect ask("ivy", "SPEED 0") == "OK"
+    wait(1m)
+    expect mission_time() == "0:04"
+  })
+}
+
+test "an edit that races the clock is either in time or refused" {
+  with_server(() => {
+    (reply, _) = simulate(
+      only: [],
+      () => tasks.all(() => ask("ann", "ADD 1:00 sample"), () => ask("ivy", "SKIP 0:40")),
+    )
+    is_planned = whole_timeline().any(line => line.starts_with("AT 1:00 sent"))
+    expect if is_planned { reply == "OK 1" } else { reply.starts_with("ERR too-late") }
   })
 }

@@ -16,7 +16,8 @@ pub fn Mirror.is_behind(self, state: Timeline) -> Bool { @revision != state.revi
 pub fn Mirror.catch_up(edit self, state: Timeline) -> Text {
   if not @is_behind(state) { return "" }
 
-  rows = Map.of(state.rows(), row => (row.at, row))
+  in_order = state.rows()
+  rows = Map.of(in_order, row => (row.at, row))
   var update = ""
   for at, _ in @rows {
     if not rows.has(at) { update.add("GONE {minutes.format(at)}\n") }
@@ -26,19 +27,20 @@ pub fn Mirror.catch_up(edit self, state: Timeline) -> Text {
     if @rows.get(at) != row { update.add("{row_line(row)}\n") }
   }
 
-  summary = summary_line(state)
+  summary = summary_line(state, in_order)
   if not update.is_empty() or summary != @summary { update.add("{summary}\n") }
   self = Mirror { revision: state.revision, rows, summary }
   update
 }
 
 fn row_line(row: Row) -> Text {
-  "AT {minutes.format(row.at)} editable {step_fields(row.step)} predicted {level_fields(row.levels)}"
+  "AT {minutes.format(row.at)} {row.phase.name} {step_fields(row.step)} predicted {level_fields(row.levels)}"
 }
 
-fn summary_line(state: Timeline) -> Text {
-  "NOW {minutes.format(state.now)} delay={minutes.format(state.delay)}"
+fn summary_line(state: Timeline, rows: [Row]) -> Text {
+  "NOW {minutes.format(state.now)} speed={state.speed} delay={minutes.format(state.delay)}"
     + " sent-through={minutes.format(state.sent_through())}"
+    + " predicted {level_fields(forecast.levels_now(rows, state.now))}"
 }
 
 fn step_fields(step: Step) -> Text {

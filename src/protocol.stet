@@ -1,10 +1,11 @@
 // Reads the lines that a console sends. README.md lists them.
 import ./craft { Action, Degrees, Frames }
 import ./minutes { Minute }
+import ./timeline { Delay, Speed }
 
-pub const usage = "ADD H:MM turn DEGREES|photo FRAMES|sample"
+pub const usage = "ADD H:MM turn DEGREES|photo FRAMES|sample, DELAY H:MM, SPEED N, SKIP H:MM"
 
-pub type Command = add(at: Minute, action: Action)
+pub type Command = add(at: Minute, action: Action) | delay(Delay) | speed(Speed) | skip(to: Minute)
 
 // Returns the token in a LOGIN line.
 pub fn parse_login(line: [u8]) -> Str? {
@@ -17,6 +18,9 @@ pub fn parse_command(line: [u8]) -> Command? {
   words = text.words().list()
   match words {
     ["add", at, ..] => :add(try minutes.parse(at), try parse_action(words[2..]))
+    ["delay", delay] => :delay(try Delay.of(try minutes.parse(delay)))
+    ["speed", speed] => :speed(try Speed.of(try speed.to_int()))
+    ["skip", to] => :skip(try minutes.parse(to))
     else => none
   }
 }

@@ -12,6 +12,10 @@ test "a step that's malformed or out of range isn't a command" {
   expect parse_command("ADD soon sample") is none
 }
 
+test "a clock setting that's out of range isn't a command" {
+  expect parse_command(each("DELAY 0:00", "SPEED -1", "SPEED 3601", "SKIP 10000:00")) is none
+}
+
 test "no line makes the parser panic" (line: List<u8>) {
   _ = parse_login(line)
   _ = parse_command(line)

@@ -8,6 +8,8 @@ pub type Refusal =
   | taken(at: Minute)
   | battery(at: Minute, short_by: Int)
   | memory(at: Minute, short_by: Int)
+  | begun
+  | past(now: Minute)
   | full
 
 // The first word is for programs, and the rest is for people.
@@ -21,6 +23,8 @@ pub fn Refusal.explain(self) -> Text {
       "battery the step at {minutes.format(at)} would end {short_by} Wh below the reserve"
     :memory(at, short_by) =>
       "memory the step at {minutes.format(at)} would overflow the memory by {short_by} MB"
+    :begun => "begun the delay can only be set at 0:00, on an empty timeline"
+    :past(now) => "past the clock is already at {minutes.format(now)}"
     :full => "full the timeline has no room for more"
   }
 }

@@ -11,8 +11,12 @@ const max_steps = 2_000
 
 pub type Delay = Minute where it >= 1
 
+// How many mission seconds pass in a real one. At 0, the clock is held.
+pub type Speed = Int where 0 <= it <= 3_600
+
 pub type Timeline {
   pub readonly now: Minute = 0,
+  pub readonly speed: Speed = 0,
   pub readonly delay: Delay = 20,  // How long light takes, one way.
   pub readonly steps: store.Table<Minute, Step> = store.Table(max_rows: max_steps),
   next_id: StepId = 1,
@@ -35,7 +39,11 @@ pub const database = saved_state.Database<Timeline>.new()
 // command that left now would arrive just after this one had begun.
 pub fn Timeline.sent_through(self) -> Int { @now + @delay }
 
-pub fn Timeline.rows(self) -> List<Row> { forecast.predict(@steps.all().to_list()) }
+pub fn Timeline.rows(self) -> List<Row> {
+  forecast.predict(@steps.all().to_list(), @sent_through())
+}
+
+// ## Planning
 
 fn Timeline.check_reachable(self, at: Minute) {
   if at <= @sent_through() { fail Refusal.too_late(@sent_through()) }
@@ -58,4 +66,25 @@ pub fn Timeline.add_step(edit self, author: Name, at: Minute, action: Action) ->
 fn Timeline.adopt(edit self, take draft: Timeline) {
   forecast.check_no_new_trouble(@rows(), draft.rows())
   self = draft
+}
+
+// ## The clock
+
+// A new delay would change which steps have been sent, so it's fixed once there can be any.
+pub fn Timeline.set_delay(edit self, delay: Delay) {
+  if @now > 0 or @steps.size() > 0 { fail Refusal.begun }
+  @delay = delay
+}
+
+pub fn Timeline.set_speed(edit self, speed: Speed) { @speed = speed }
+
+pub fn Timeline.skip_to(edit self, minute: Minute) {
+  if minute < @now { fail Refusal.past(@now) }
+  @now = minute
+}
+
+// The clock is held when it reaches the last minute.
+pub fn Timeline.pass(edit self, elapsed: Size) {
+  @now = min(@now + elapsed, minutes.last_minute)
+  if @now == minutes.last_minute { @speed = 0 }
 }

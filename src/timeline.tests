@@ -42,3 +42,28 @@ test "the timeline holds a limited number of steps" {
 
   expect state.add_step("ann", 60, :turn(1)) fails :full
 }
+
+test "a step is sent at the last minute that its command could leave" {
+  var state = timeline_with([(60, :sample), (61, :sample)])
+  state.skip_to(40)
+  expect state.rows().map(row => row.phase) == [:sent, :editable]
+  expect state.add_step("ann", 59, :turn(1)) fails :too_late(60)
+  expect state.skip_to(39) fails :past(40)
+}
+
+test "the delay is fixed once there's a step or the clock has moved" {
+  var state = Timeline {}, planned = timeline_with([(60, :sample)])
+  state.set_delay(90)
+  expect state.add_step("ann", 90, :sample) fails :too_late(90)
+  state.pass(1)
+  expect state.set_delay(5) fails :begun
+  expect planned.set_delay(5) fails :begun
+}
+
+test "the clock is held at the last minute" {
+  var state = Timeline {}
+  state.set_speed(3_600)
+  state.skip_to(minutes.last_minute - 1)
+  state.pass(60)
+  expect state.now == minutes.last_minute and state.speed == 0
+}
