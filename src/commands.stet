@@ -6,7 +6,7 @@ import ./timeline { Timeline }
 
 fn role_for(command: Command) -> Role {
   match command {
-    :add(_, _) => :planner
+    :add(_, _) | :move(_, _) | :drop(_) => :planner
     :delay(_) | :speed(_) | :skip(_) => :instructor
   }
 }
@@ -16,6 +16,8 @@ pub fn run(edit state: Timeline, member: Member, command: Command) -> Text {
   if member.role != role_for(command) { fail Refusal.needs_role(role_for(command)) }
   match command {
     :add(at, action) => return "OK {state.add_step(member.name, at, action)}"
+    :move(id, to) => state.move_step(id, to)
+    :drop(id) => state.drop_step(id)
     :delay(delay) => state.set_delay(delay)
     :speed(speed) => state.set_speed(speed)
     :skip(to) => state.skip_to(to)

@@ -209,3 +209,18 @@ test "an edit that races the clock is either in time or refused" {
     expect if is_planned { reply == "OK 1" } else { reply.starts_with("ERR too-late") }
   })
 }
+
+test "consoles are told which minute a moved or dropped step has left" {
+  with_server(() => {
+    summary = "NOW 0:00 speed=0 delay=0:20 sent-through=0:20 predicted battery=1000 free=2000"
+    expect ask("ann", "ADD 1:00 sample") == "OK 1"
+    _ = updates("bo")
+    expect exchange("bo", "MOVE 1 2:00\n") == [
+      "OK",
+      "GONE 1:00",
+      "AT 2:00 editable step=1 by=ann action=sample predicted battery=750 free=1600",
+      summary,
+    ]
+    expect exchange("bo", "DROP 1\n") == ["OK", "GONE 2:00", summary]
+  })
+}

@@ -1,11 +1,19 @@
 // Reads the lines that a console sends. README.md lists them.
 import ./craft { Action, Degrees, Frames }
+import ./forecast { StepId }
 import ./minutes { Minute }
 import ./timeline { Delay, Speed }
 
-pub const usage = "ADD H:MM turn DEGREES|photo FRAMES|sample, DELAY H:MM, SPEED N, SKIP H:MM"
+pub const usage = "ADD H:MM turn DEGREES|photo FRAMES|sample, MOVE STEP H:MM, DROP STEP,"
+  + " DELAY H:MM, SPEED N, SKIP H:MM"
 
-pub type Command = add(at: Minute, action: Action) | delay(Delay) | speed(Speed) | skip(to: Minute)
+pub type Command =
+  | add(at: Minute, action: Action)
+  | move(id: StepId, to: Minute)
+  | drop(id: StepId)
+  | delay(Delay)
+  | speed(Speed)
+  | skip(to: Minute)
 
 // Returns the token in a LOGIN line.
 pub fn parse_login(line: [u8]) -> Str? {
@@ -18,6 +26,8 @@ pub fn parse_command(line: [u8]) -> Command? {
   words = text.words().list()
   match words {
     ["add", at, ..] => :add(try minutes.parse(at), try parse_action(words[2..]))
+    ["move", id, to] => :move(try StepId.of(try id.to_int()), try minutes.parse(to))
+    ["drop", id] => :drop(try StepId.of(try id.to_int()))
     ["delay", delay] => :delay(try Delay.of(try minutes.parse(delay)))
     ["speed", speed] => :speed(try Speed.of(try speed.to_int()))
     ["skip", to] => :skip(try minutes.parse(to))

@@ -6,6 +6,7 @@ pub type Refusal =
   | needs_role(Role)
   | too_late(sent_through: Int)
   | taken(at: Minute)
+  | missing(id: Int)
   | battery(at: Minute, short_by: Int)
   | memory(at: Minute, short_by: Int)
   | begun
@@ -19,6 +20,7 @@ pub fn Refusal.explain(self) -> Text {
     :too_late(sent_through) =>
       "too-late commands have already left for every minute through {minutes.format(sent_through)}"
     :taken(at) => "taken there is already a step at {minutes.format(at)}"
+    :missing(id) => "missing there is no step {id}"
     :battery(at, short_by) =>
       "battery the step at {minutes.format(at)} would end {short_by} Wh below the reserve"
     :memory(at, short_by) =>

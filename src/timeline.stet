@@ -62,6 +62,29 @@ pub fn Timeline.add_step(edit self, author: Name, at: Minute, action: Action) ->
   step.id
 }
 
+pub fn Timeline.move_step(edit self, id: StepId, to: Minute) {
+  (from, step) = @find_step(id)
+  @check_reachable(from)
+  @check_reachable(to)
+  if to != from and @steps.has(to) { fail Refusal.taken(to) }
+
+  var draft = copy self
+  draft.steps.remove(from)
+  draft.steps.insert(to, step)
+  @adopt(draft)
+}
+
+// Steps only use battery and memory up, so dropping one can't make trouble.
+pub fn Timeline.drop_step(edit self, id: StepId) {
+  (at, _) = @find_step(id)
+  @check_reachable(at)
+  @steps.remove(at)
+}
+
+fn Timeline.find_step(self, id: StepId) -> (Minute, Step) {
+  @steps.all().to_list().first_where(((_, step)) => step.id == id) else fail Refusal.missing(id)
+}
+
 // Takes on an edited plan, unless it makes new trouble.
 fn Timeline.adopt(edit self, take draft: Timeline) {
   forecast.check_no_new_trouble(@rows(), draft.rows())

@@ -67,3 +67,32 @@ test "the clock is held at the last minute" {
   state.pass(60)
   expect state.now == minutes.last_minute and state.speed == 0
 }
+
+test "a step can't be moved from or to a minute that's out of reach, nor dropped there" {
+  var state = timeline_with([(60, :sample), (61, :turn(1))])
+  state.skip_to(40)
+  expect state.move_step(1, 90) fails :too_late(60)
+  expect state.drop_step(1) fails :too_late(60)
+  expect state.move_step(2, 59) fails :too_late(60)
+
+  state.move_step(2, 90)
+  expect state.steps.all().keys() == [60, 90]
+}
+
+test "a move is checked as a new step is, and a refused one changes nothing" {
+  var state = timeline_with([(60, :sample), (61, :sample), (85, :sample)])
+  expect state.move_step(3, 61) fails :taken(61)
+  expect state.move_step(3, 84) fails :battery(84, 2)
+
+  // The battery is full before the first step, so a later start wastes sunlight.
+  expect state.move_step(1, 62) fails :battery(85, 2)
+  state.move_step(3, 85)
+  expect state.steps.all().keys() == [60, 61, 85]
+}
+
+test "a dropped step's number isn't used again" {
+  var state = timeline_with([(60, :sample)])
+  state.drop_step(1)
+  expect state.add_step("bo", 60, :turn(1)) == 2
+  expect state.drop_step(1) fails :missing(1)
+}
