@@ -7,7 +7,7 @@ import ./timeline { Timeline }
 fn role_for(command: Command) -> Role {
   match command {
     :add(_, _) | :move(_, _) | :drop(_) => :planner
-    :delay(_) | :speed(_) | :skip(_) => :instructor
+    :report(_, _) | :delay(_) | :speed(_) | :skip(_) => :instructor
   }
 }
 
@@ -18,6 +18,7 @@ pub fn run(edit state: Timeline, member: Member, command: Command) -> Text {
     :add(at, action) => return "OK {state.add_step(member.name, at, action)}"
     :move(id, to) => state.move_step(id, to)
     :drop(id) => state.drop_step(id)
+    :report(at, report) => state.file_report(at, report)
     :delay(delay) => state.set_delay(delay)
     :speed(speed) => state.set_speed(speed)
     :skip(to) => state.skip_to(to)

@@ -16,6 +16,11 @@ const downlink_per_minute = 5
 // A prediction assumes that every step runs in full, so either number may be below zero.
 pub data Levels { battery: Int, free_memory: Int }
 
+// Whether a real instrument could show these levels.
+pub fn Levels.are_possible(self) -> Bool {
+  0 <= @battery <= battery_capacity and 0 <= @free_memory <= memory_capacity
+}
+
 pub const starting_levels = Levels { battery: battery_capacity, free_memory: memory_capacity }
 
 pub fn Action.energy(self) -> Size {

@@ -8,21 +8,46 @@ pub type StepId = Int where it >= 1
 
 pub data Step { id: StepId, author: Name, action: Action }
 
-pub type Phase = editable | sent
+// A report for a minute that has no step says `idle`.
+pub type Outcome = done | failed | idle
 
-// A minute at which something happens, with the levels once it has.
-pub data Row { at: Minute, step: Step, phase: Phase, levels: Levels }
+// What really happened in one minute, and the levels at its end.
+pub data Report { outcome: Outcome, levels: Levels } where levels.are_possible()
 
-// The steps are in order of time.
-pub fn predict(steps: [(Minute, Step)], sent_through: Int) -> List<Row> {
+// What the ground knows of one minute. `report` is none until it has arrived.
+pub data Entry { at: Minute, step: Step?, report: Report? }
+
+// A confirmed row has no place for a prediction.
+pub type Status = editable(predicted: Levels) | sent(predicted: Levels) | confirmed(Report)
+
+// One line of the timeline, as consoles see it.
+pub data Row { at: Minute, step: Step?, status: Status }
+
+pub fn Row.levels(self) -> Levels {
+  match @status {
+    :editable(predicted) | :sent(predicted) => predicted
+    :confirmed(report) => report.levels
+  }
+}
+
+// The entries are in order of time. Each report replaces the prediction for its minute, and the
+// later ones go on from there.
+pub fn predict(entries: [Entry], sent_through: Int) -> List<Row> {
   var rows = List<Row>()
-  for (at, step) in steps {
-    phase: Phase = if at > sent_through { :editable } else { :sent }
-    levels = levels_at(at, rows.last()).after_doing(step.action)
-    rows.push(Row { at, step, phase, levels })
+  for entry in entries {
+    status = status_of(entry, rows.last(), sent_through)
+    rows.push(Row { at: entry.at, step: entry.step, status })
   }
 
   rows
+}
+
+fn status_of(entry: Entry, previous: Row?, sent_through: Int) -> Status {
+  if entry.report is some(report) { return :confirmed(report) }
+
+  var levels = levels_at(entry.at, previous)
+  if entry.step is some(step) { levels = levels.after_doing(step.action) }
+  if entry.at > sent_through { :editable(levels) } else { :sent(levels) }
 }
 
 // The levels that the spacecraft is predicted to have at this minute.
@@ -33,18 +58,21 @@ pub fn levels_now(rows: [Row], now: Minute) -> Levels {
 // The levels at a minute, if nothing has happened since `previous`.
 fn levels_at(at: Minute, previous: Row?) -> Levels {
   row = previous else return craft.starting_levels
-  row.levels.after_waiting(at - row.at)
+  row.levels().after_waiting(at - row.at)
 }
 
 // How far a step is predicted to go below the battery's reserve, and beyond the memory.
 pub data Shortfall { battery: Int = 0, memory: Int = 0 }
 
 pub fn Row.shortfall(self) -> Shortfall {
+  step = @step else return Shortfall {}
+  if @status is :confirmed(_) { return Shortfall {} }
+
   // A step that stores nothing can't overflow the memory, however full that is.
-  stores_data = @step.action.data_size() > 0
+  stores_data = step.action.data_size() > 0
   Shortfall {
-    battery: max(craft.battery_reserve - @levels.battery, 0),
-    memory: if stores_data { max(-@levels.free_memory, 0) } else { 0 },
+    battery: max(craft.battery_reserve - @levels().battery, 0),
+    memory: if stores_data { max(-@levels().free_memory, 0) } else { 0 },
   }
 }
 
@@ -54,8 +82,7 @@ pub fn check_no_new_trouble(before: [Row], after: [Row]) {
     shortfall = row.shortfall()
     if shortfall == (Shortfall {}) { continue }
 
-    allowed = before.first_where(earlier => earlier.step.id == row.step.id)?.shortfall()
-      else Shortfall {}
+    allowed = before.first_where(earlier => earlier.step == row.step)?.shortfall() else Shortfall {}
     if shortfall.battery > allowed.battery { fail Refusal.battery(row.at, shortfall.battery) }
     if shortfall.memory > allowed.memory { fail Refusal.memory(row.at, shortfall.memory) }
   }

@@ -224,3 +224,29 @@ test "consoles are told which minute a moved or dropped step has left" {
     expect exchange("bo", "DROP 1\n") == ["OK", "GONE 2:00", summary]
   })
 }
+
+test "a report is hidden until it arrives, and then every console sees what's in trouble" {
+  with_server(() => {
+    for line in ["ADD 0:30 sample", "ADD 1:00 photo 50", "ADD 1:30 sample"] { _ = ask("ann", line) }
+    expect ask("ivy", "SKIP 0:49") == "OK"
+    _ = updates("bo")
+    before = whole_timeline()
+    expect ask("ann", "REPORT 0:30 done 750 1600")
+      == "ERR forbidden that command is for instructors"
+    expect ask("ivy", "REPORT 0:30 failed 320 900") == "OK"
+    expect updates("bo").is_empty()
+    expect whole_timeline() == before
+
+    for name in ["ann", "ivy"] { _ = updates(name) }
+    arrival: List<Text> = [
+      "AT 0:30 confirmed step=1 by=ann action=sample outcome=failed reported battery=320 free=900",
+      "AT 1:00 sent step=2 by=ann action=photo:50 predicted battery=280 free=50 trouble=battery",
+      "AT 1:30 editable step=3 by=ann action=sample predicted battery=90 free=-200"
+        + " trouble=battery,memory",
+      "NOW 0:50 speed=0 delay=0:20 sent-through=1:10 predicted battery=360 free=1000"
+        + " trouble-sent=1 trouble-editable=1",
+    ]
+    expect exchange("ivy", "SKIP 0:50\n") == ["OK"] + arrival
+    for name in ["ann", "bo"] { expect updates(name) == arrival }
+  })
+}

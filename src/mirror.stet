@@ -1,7 +1,7 @@
 // Keeps one console's copy of the timeline up to date, by sending it the lines that have changed.
 // A slow console skips ahead to the latest state, so nothing queues up for it.
 import ./craft { Action, Levels }
-import ./forecast { Row, Step }
+import ./forecast { Row, Shortfall, Step }
 import ./minutes { Minute }
 import ./timeline { Timeline }
 
@@ -34,13 +34,40 @@ pub fn Mirror.catch_up(edit self, state: Timeline) -> Text {
 }
 
 fn row_line(row: Row) -> Text {
-  "AT {minutes.format(row.at)} {row.phase.name} {step_fields(row.step)} predicted {level_fields(row.levels)}"
+  step = if row.step is some(planned) { " {step_fields(planned)}" } else { "" }
+  details = match row.status {
+    :editable(levels) => "editable{step} {prediction_fields(levels, row.shortfall())}"
+    :sent(levels) => "sent{step} {prediction_fields(levels, row.shortfall())}"
+    :confirmed(report) =>
+      "confirmed{step} outcome={report.outcome.name} reported {level_fields(report.levels)}"
+  }
+
+  "AT {minutes.format(row.at)} {details}"
+}
+
+fn prediction_fields(levels: Levels, shortfall: Shortfall) -> Text {
+  trouble = match (shortfall.battery > 0, shortfall.memory > 0) {
+    (false, false) => ""
+    (true, false) => " trouble=battery"
+    (false, true) => " trouble=memory"
+    (true, true) => " trouble=battery,memory"
+  }
+
+  "predicted {level_fields(levels)}{trouble}"
 }
 
 fn summary_line(state: Timeline, rows: [Row]) -> Text {
+  in_trouble = rows.filter(row => row.at > state.now and row.shortfall() != (Shortfall {}))
+  editable = in_trouble.count(row => row.status is :editable(_))
+  trouble = if in_trouble.is_empty() {
+    ""
+  } else {
+    " trouble-sent={in_trouble.size - editable} trouble-editable={editable}"
+  }
+
   "NOW {minutes.format(state.now)} speed={state.speed} delay={minutes.format(state.delay)}"
     + " sent-through={minutes.format(state.sent_through())}"
-    + " predicted {level_fields(forecast.levels_now(rows, state.now))}"
+    + " predicted {level_fields(forecast.levels_now(rows, state.now))}{trouble}"
 }
 
 fn step_fields(step: Step) -> Text {

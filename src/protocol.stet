@@ -1,16 +1,17 @@
 // Reads the lines that a console sends. README.md lists them.
-import ./craft { Action, Degrees, Frames }
-import ./forecast { StepId }
+import ./craft { Action, Degrees, Frames, Levels }
+import ./forecast { Outcome, Report, StepId }
 import ./minutes { Minute }
 import ./timeline { Delay, Speed }
 
 pub const usage = "ADD H:MM turn DEGREES|photo FRAMES|sample, MOVE STEP H:MM, DROP STEP,"
-  + " DELAY H:MM, SPEED N, SKIP H:MM"
+  + " REPORT H:MM done|failed|idle BATTERY FREE, DELAY H:MM, SPEED N, SKIP H:MM"
 
 pub type Command =
   | add(at: Minute, action: Action)
   | move(id: StepId, to: Minute)
   | drop(id: StepId)
+  | report(at: Minute, report: Report)
   | delay(Delay)
   | speed(Speed)
   | skip(to: Minute)
@@ -28,6 +29,8 @@ pub fn parse_command(line: [u8]) -> Command? {
     ["add", at, ..] => :add(try minutes.parse(at), try parse_action(words[2..]))
     ["move", id, to] => :move(try StepId.of(try id.to_int()), try minutes.parse(to))
     ["drop", id] => :drop(try StepId.of(try id.to_int()))
+    ["report", at, outcome, battery, free_memory] =>
+      :report(try minutes.parse(at), try parse_report(outcome, battery, free_memory))
     ["delay", delay] => :delay(try Delay.of(try minutes.parse(delay)))
     ["speed", speed] => :speed(try Speed.of(try speed.to_int()))
     ["skip", to] => :skip(try minutes.parse(to))
@@ -42,4 +45,10 @@ fn parse_action(words: [Str]) -> Action? {
     ["sample"] => :sample
     else => none
   }
+}
+
+fn parse_report(outcome: Str, battery: Str, free_memory: Str) -> Report? {
+  levels = Levels { battery: try battery.to_int(), free_memory: try free_memory.to_int() }
+  if not levels.are_possible() { return none }
+  Report { outcome: try Outcome.from_name(outcome), levels }
 }

@@ -16,6 +16,12 @@ test "a clock setting that's out of range isn't a command" {
   expect parse_command(each("DELAY 0:00", "SPEED -1", "SPEED 3601", "SKIP 10000:00")) is none
 }
 
+test "a report has to give levels that the spacecraft could have" {
+  expect parse_command("REPORT 1:00 {each("done 0 0", "failed 1000 2000")}") is not none
+  expect parse_command("REPORT 1:00 done {each("-1 0", "0 -1", "1001 0", "0 2001", "5")}") is none
+  expect parse_command("REPORT 1:00 fine 5 5") is none
+}
+
 test "no line makes the parser panic" (line: List<u8>) {
   _ = parse_login(line)
   _ = parse_command(line)

@@ -9,6 +9,9 @@ pub type Refusal =
   | missing(id: Int)
   | battery(at: Minute, short_by: Int)
   | memory(at: Minute, short_by: Int)
+  | future(now: Minute)
+  | confirmed(at: Minute)
+  | outcome(at: Minute, has_step: Bool)
   | begun
   | past(now: Minute)
   | full
@@ -25,6 +28,10 @@ pub fn Refusal.explain(self) -> Text {
       "battery the step at {minutes.format(at)} would end {short_by} Wh below the reserve"
     :memory(at, short_by) =>
       "memory the step at {minutes.format(at)} would overflow the memory by {short_by} MB"
+    :future(now) => "future the clock has only reached {minutes.format(now)}"
+    :confirmed(at) => "confirmed the report for {minutes.format(at)} has already arrived"
+    :outcome(at, true) => "outcome the step at {minutes.format(at)} is either done or failed"
+    :outcome(at, false) => "outcome there is no step at {minutes.format(at)}, so say idle"
     :begun => "begun the delay can only be set at 0:00, on an empty timeline"
     :past(now) => "past the clock is already at {minutes.format(now)}"
     :full => "full the timeline has no room for more"

@@ -2,12 +2,13 @@
 import server/saved_state
 import server/store
 import ./craft { Action }
-import ./forecast { Row, Step, StepId }
+import ./forecast { Entry, Report, Row, Step, StepId }
 import ./minutes { Minute }
 import ./refusal { Refusal }
 import ./team { Name }
 
 const max_steps = 2_000
+const max_reports = 4_000
 
 pub type Delay = Minute where it >= 1
 
@@ -19,6 +20,8 @@ pub type Timeline {
   pub readonly speed: Speed = 0,
   pub readonly delay: Delay = 20,  // How long light takes, one way.
   pub readonly steps: store.Table<Minute, Step> = store.Table(max_rows: max_steps),
+  // These are private, since they include the reports that are still on their way.
+  reports: store.Table<Minute, Report> = store.Table(max_rows: max_reports),
   next_id: StepId = 1,
   pub readonly revision: Size = 0,  // This counts the saved changes, so consoles can wait for one.
 }
@@ -39,8 +42,25 @@ pub const database = saved_state.Database<Timeline>.new()
 // command that left now would arrive just after this one had begun.
 pub fn Timeline.sent_through(self) -> Int { @now + @delay }
 
+// When a report that the spacecraft sent at this minute reaches the ground.
+fn Timeline.arrival_of(self, at: Minute) -> Int { at + @delay }
+
+fn Timeline.arrived_report(self, at: Minute) -> Report? {
+  if @arrival_of(at) <= @now { @reports.get(at) } else { none }
+}
+
+// The minutes that have a step or a report that has arrived, in order.
+fn Timeline.busy_minutes(self) -> List<Minute> {
+  var busy = @steps.all().keys() + @reports.all().keys().filter(at => @arrival_of(at) <= @now)
+  busy.sort()
+  busy.dedup()
+  busy
+}
+
 pub fn Timeline.rows(self) -> List<Row> {
-  forecast.predict(@steps.all().to_list(), @sent_through())
+  entries =
+    @busy_minutes().map(at => Entry { at, step: @steps.get(at), report: @arrived_report(at) })
+  forecast.predict(entries, @sent_through())
 }
 
 // ## Planning
@@ -89,6 +109,17 @@ fn Timeline.find_step(self, id: StepId) -> (Minute, Step) {
 fn Timeline.adopt(edit self, take draft: Timeline) {
   forecast.check_no_new_trouble(@rows(), draft.rows())
   self = draft
+}
+
+// ## Reporting
+
+// A report may be filed as soon as its minute has come, and corrected until it arrives.
+pub fn Timeline.file_report(edit self, at: Minute, report: Report) {
+  if at > @now { fail Refusal.future(@now) }
+  if @arrived_report(at) is not none { fail Refusal.confirmed(at) }
+  if @steps.has(at) == (report.outcome is :idle) { fail Refusal.outcome(at, @steps.has(at)) }
+  if @reports.size() >= max_reports and not @reports.has(at) { fail Refusal.full }
+  @reports.put(at, report)
 }
 
 // ## The clock

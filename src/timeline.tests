@@ -4,8 +4,12 @@ fn timeline_with(steps: [(Minute, Action)]) -> Timeline {
   state
 }
 
+fn reading(outcome: forecast.Outcome, battery: Int, free_memory: Int) -> Report {
+  Report { outcome, levels: craft.Levels { battery, free_memory } }
+}
+
 fn Timeline.levels(self) -> List<(Int, Int)> {
-  @rows().map(row => (row.levels.battery, row.levels.free_memory))
+  @rows().map(row => (row.levels().battery, row.levels().free_memory))
 }
 
 test "steps drain the levels in order of time, and waiting refills them only to capacity" {
@@ -46,7 +50,7 @@ test "the timeline holds a limited number of steps" {
 test "a step is sent at the last minute that its command could leave" {
   var state = timeline_with([(60, :sample), (61, :sample)])
   state.skip_to(40)
-  expect state.rows().map(row => row.phase) == [:sent, :editable]
+  expect state.rows().map(row => row.status is :editable(_)) == [false, true]
   expect state.add_step("ann", 59, :turn(1)) fails :too_late(60)
   expect state.skip_to(39) fails :past(40)
 }
@@ -95,4 +99,53 @@ test "a dropped step's number isn't used again" {
   state.drop_step(1)
   expect state.add_step("bo", 60, :turn(1)) == 2
   expect state.drop_step(1) fails :missing(1)
+}
+
+test "a report confirms only its own minute, and predictions go on from the latest one" {
+  var state = timeline_with([(30, :sample), (40, :turn(3)), (100, :turn(3))])
+  state.skip_to(60)
+  state.file_report(40, reading(:done, 500, 100))
+  expect state.rows().map(row => row.status is :confirmed(_)) == [false, true, false]
+  expect state.levels() == [(750, 1600), (500, 100), (619, 400)]
+
+  state.file_report(30, reading(:failed, 900, 2000))
+  expect state.levels() == [(900, 2000), (500, 100), (619, 400)]
+}
+
+test "a report can be corrected until it arrives, and has to match the plan" {
+  var state = timeline_with([(30, :sample)])
+  state.skip_to(49)
+  expect state.file_report(50, reading(:idle, 1, 1)) fails :future(49)
+  expect state.file_report(30, reading(:idle, 1, 1)) fails :outcome(30, true)
+  expect state.file_report(31, reading(:done, 1, 1)) fails :outcome(31, false)
+
+  state.file_report(30, reading(:done, 1, 1))
+  state.file_report(30, reading(:done, 2, 2))
+  state.pass(1)
+  expect state.levels() == [(2, 2)]
+  expect state.file_report(30, reading(:done, 3, 3)) fails :confirmed(30)
+}
+
+test "a plan in trouble can be eased and added to, but not made worse" {
+  var state = timeline_with([(60, :sample)])
+  state.skip_to(20)
+  state.file_report(0, reading(:idle, 400, 0))
+  expect state.levels() == [(400, 0), (270, -100)]
+
+  expect state.add_step("ann", 50, :turn(1)) fails :battery(60, 31)
+  expect state.move_step(1, 59) fails :battery(59, 32)
+  state.move_step(1, 75)
+  expect state.levels().last() == (300, -25)
+
+  // A turn stores nothing, so the overflow doesn't stop it.
+  expect state.add_step("ann", 76, :turn(1)) == 2
+  expect state.add_step("ann", 80, :photo(1)) fails :memory(80, 20)
+}
+
+test "when the reports are full, one that's on its way can still be corrected" {
+  var state = Timeline {}
+  state.skip_to(max_reports)
+  for at in 1..=max_reports { state.file_report(at, reading(:idle, 1, 1)) }
+  expect state.file_report(0, reading(:idle, 1, 1)) fails :full
+  state.file_report(max_reports, reading(:idle, 2, 2))
 }
