@@ -1,3 +1,8 @@
+pub fn empty() -> Timeline { Timeline {} }
+
+// Does what the store does after each change.
+pub fn count_change(edit state: Timeline) { state.revision += 1 }
+
 fn timeline_with(steps: [(Minute, Action)]) -> Timeline {
   var state = Timeline {}
   for (at, action) in steps { _ = state.add_step("ann", at, action) }

@@ -1,0 +1,1 @@
+pub fn signed_in_as(name: Name, role: Role) -> Member { Member { name, role } }
