@@ -1,7 +1,8 @@
 // These tests run the real main on a simulated network, disk and clock.
 import tasks
 import server/scenarios {
-  close, kill, move_clock, power_loss, send_sigterm, start, wait, write_bytes, write_bytes_until,
+  close, kill, move_clock, power_loss, send_sigterm, set_disk_fault, start, wait, write_bytes,
+  write_bytes_until,
 }
 
 with scenarios
@@ -248,5 +249,67 @@ test "a report is hidden until it arrives, and then every console sees what's in
     ]
     expect exchange("ivy", "SKIP 0:50\n") == ["OK"] + arrival
     for name in ["ann", "bo"] { expect updates(name) == arrival }
+  })
+}
+
+test "a report that's on its way survives a power failure, and is still hidden" {
+  with_server(() => {
+    for line in ["SKIP 0:10", "REPORT 0:05 idle 400 700"] { expect ask("ivy", line) == "OK" }
+    power_loss()
+    start([])
+    reconnect()
+    expect whole_timeline().size == 1
+    expect ask("ivy", "SKIP 0:25") == "OK"
+    expect whole_timeline()[0] == "AT 0:05 confirmed outcome=idle reported battery=400 free=700"
+  })
+}
+
+test "while the disk is full, nothing unsaved is shown and the clock stands still" {
+  with_server(() => {
+    expect ask("ivy", "SPEED 6") == "OK"
+    before = whole_timeline()
+    set_disk_fault(:full)
+    expect ask("ann", "ADD 1:00 sample").starts_with("ERR unsaved")
+    wait(25s)
+    expect whole_timeline() == before
+
+    set_disk_fault(:ok)
+    expect ask("ann", "ADD 1:00 sample") == "OK 1"
+    wait(10s)
+    expect mission_time() == "0:01"
+  })
+}
+
+test "whatever fails, a move is whole or not at all, and is kept if it was acknowledged or shown" {
+  with_server(() => {
+    expect ask("ann", "ADD 1:00 sample") == "OK 1"
+    _ = updates("bo")
+    (reply, shown) = simulate(() => tasks.all(() => ask("ann", "MOVE 1 2:00"), () => updates("bo")))
+
+    rows = whole_timeline().filter(line => line.starts_with("AT"))
+    step = "editable step=1 by=ann action=sample predicted battery=750 free=1600"
+    if rows == ["AT 2:00 {step}"] {
+      expect not reply.starts_with("ERR unsaved")
+    } else {
+      expect rows == ["AT 1:00 {step}"]
+      expect reply != "OK" and not shown.has("GONE 1:00")
+    }
+  })
+}
+
+test "a console that stops reading holds nobody up" {
+  with_server(() => {
+    // Each step changes the predictions for those after it, so Bo is sent far more than 64 KB.
+    for id in 1..=60 {
+      expect ask("ann", "ADD 1:{(60 - id).zero_pad(2)} turn 12") == "OK {id}"
+    }
+
+    expect ask("ivy", "SKIP 0:01") == "OK"
+
+    received = updates("bo")
+    for line in whole_timeline() {
+      key = if line.starts_with("AT") { line[..7] } else { "NOW" }
+      expect received.last_where(each => each.starts_with(key)) == line
+    }
   })
 }

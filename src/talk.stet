@@ -18,6 +18,7 @@ pub const options: listener.Options = listener.Options {
   request_read_timeout: 30s,
   shutdown_timeout: 4s,
   files_per_connection: 0,
+  memory_per_connection: 2 << 20,  // Each has a mirror of the timeline, which may be full.
 }
 
 pub fn handle_connection(edit connection: listener.Connection, members: Team) {

@@ -1,0 +1,128 @@
+#!/usr/bin/env python3
+"""Runs the built server with a full timeline and many consoles, kills it, and starts it again.
+
+The test runner sets PROGRAM and PORT.
+"""
+import contextlib
+import os
+import socket
+import subprocess
+import time
+
+MAX_STEPS, MAX_REPORTS, WATCHERS = 2000, 4000, 100
+PORT = int(os.environ["PORT"])
+TOKENS = {"ann": "ann-0123456789abcdef", "ivy": "ivy-0123456789abcdef"}
+COMMAND = [os.environ["PROGRAM"], "--listen", f"127.0.0.1:{PORT}", "--instructor", "ivy"]
+
+
+def environment(tokens):
+    return dict(os.environ, TOKENS=",".join(f"{name}:{token}" for name, token in tokens.items()))
+
+
+@contextlib.contextmanager
+def running_server():
+    server = subprocess.Popen(COMMAND, env=environment(TOKENS), stdout=subprocess.PIPE)
+    try:
+        assert server.stdout.readline().startswith(b"listening")
+        yield server
+    finally:
+        server.kill()
+        server.wait()
+
+
+@contextlib.contextmanager
+def timed(what):
+    start = time.monotonic()
+    yield
+    print(f"{what}: {time.monotonic() - start:.3f} s", flush=True)
+
+
+def clock(minute):
+    return f"{minute // 60}:{minute % 60:02}"
+
+
+class Console:
+    def __init__(self, name):
+        self.socket = socket.create_connection(("127.0.0.1", PORT), timeout=60)
+        self.lines = self.socket.makefile()
+        self.rows, self.summary = {}, ""
+        self.command(f"LOGIN {TOKENS[name]}")
+        self.read_until(lambda: self.summary)
+
+    def read(self):
+        line = self.lines.readline()
+        assert line, "the server closed the connection"
+        kind, _, rest = line.strip().partition(" ")
+        if kind == "AT":
+            self.rows[rest.split()[0]] = rest
+        elif kind == "GONE":
+            del self.rows[rest]
+        elif kind == "NOW":
+            self.summary = rest
+        else:
+            return line
+
+    def read_until(self, is_done):
+        while not is_done():
+            assert self.read() is None
+
+    def command(self, line, expected="OK"):
+        self.socket.sendall(f"{line}\n".encode())
+        while (reply := self.read()) is None:
+            pass
+        assert reply.startswith(expected), (line, reply)
+
+
+def check_bad_settings():
+    for tokens in [{"ann": TOKENS["ann"]}, {**TOKENS, "a b": "ab-0123456789abcdef"}]:
+        result = subprocess.run(COMMAND, env=environment(tokens), capture_output=True, timeout=20)
+        assert result.returncode == 2, result
+
+
+def fill_timeline():
+    """Adds turns that use just what the sun gives, so each prediction depends on all before it."""
+    ann, ivy = Console("ann"), Console("ivy")
+    first_step = MAX_REPORTS + 100
+    ivy.command(f"SKIP {clock(MAX_REPORTS + 20)}")
+    for minute in range(MAX_REPORTS):
+        ivy.command(f"REPORT {clock(minute)} idle 500 2000")
+    ann.read_until(lambda: len(ann.rows) == MAX_REPORTS)
+    for minute in range(first_step, first_step + MAX_STEPS):
+        ann.command(f"ADD {clock(minute)} turn 6")
+    ann.command("ADD 9999:59 sample", "ERR full")
+    ivy.command(f"REPORT {clock(MAX_REPORTS)} idle 1 1", "ERR full")
+
+
+check_bad_settings()
+with running_server() as server:
+    with timed("filling the timeline"):
+        fill_timeline()
+    with timed(f"signing in {WATCHERS} consoles"):
+        watchers = [Console("ann") for _ in range(WATCHERS)]
+
+    ann, ivy = Console("ann"), Console("ivy")
+    with timed("an edit that changes every prediction"):
+        ann.command("MOVE 1 9999:59")
+    with timed("showing it on every console"):
+        for watcher in watchers:
+            watcher.read_until(lambda: "9999:59" in watcher.rows)
+    with timed("twenty small edits"):
+        for minute in range(20):
+            ann.command(f"MOVE 1 9999:{minute:02}")
+
+    ivy.command("SPEED 3600")
+    ivy.read_until(lambda: " sent " in ivy.rows[clock(MAX_REPORTS + 150)])
+    ivy.command("SPEED 0")
+    latest = Console("ann")
+    assert len(latest.rows) == MAX_STEPS + MAX_REPORTS
+    for watcher in watchers:
+        watcher.read_until(lambda: watcher.summary == latest.summary)
+        assert watcher.rows == latest.rows
+    os.system(f"grep VmHWM /proc/{server.pid}/status")
+
+with running_server() as server:
+    restored = Console("ann")
+    assert (restored.rows, restored.summary) == (latest.rows, latest.summary)
+    server.terminate()
+    assert restored.read() == "BYE the server is stopping\n"
+    assert server.wait(10) == 0
