@@ -33,7 +33,27 @@ pub Timeline is saved_state.Stored {
     after.revision += 1
   }
 
-  fn rules(_before: Timeline, _after: Timeline, edit _tx: saved_state.Tx) {}
+  // These hold for every change, including those of commands that are added later.
+  fn rules(before: Timeline, after: Timeline, edit tx: saved_state.Tx) {
+    kept_clock = tx.keeps_rule("the clock never goes back", after.now >= before.now)
+    proved require kept_clock
+
+    delay_is_fixed = after.delay == before.delay or (before.now == 0 and before.steps.size() == 0)
+    kept_delay = tx.keeps_rule("the delay is fixed once the rehearsal has begun", delay_is_fixed)
+    proved require kept_delay
+
+    edits_are_in_time =
+      after.steps.all_changes(before.steps, (at, _, _) => at - after.now > after.delay)
+    kept_steps = tx.keeps_rule("a step changes only where a command can reach", edits_are_in_time)
+    proved require kept_steps
+
+    reports_are_sound = after.reports.all_changes(
+      before.reports,
+      (at, replaced, _) => at <= after.now and (replaced is none or after.now - at < after.delay),
+    )
+    kept_reports = tx.keeps_rule("no report is early, or changes once it's in", reports_are_sound)
+    proved require kept_reports
+  }
 }
 
 pub const database = saved_state.Database<Timeline>.new()

@@ -154,3 +154,31 @@ test "when the reports are full, one that's on its way can still be corrected" {
   expect state.file_report(0, reading(:idle, 1, 1)) fails :full
   state.file_report(max_reports, reading(:idle, 2, 2))
 }
+
+// Returns whether the store's rules allow this edit, which bypasses the methods' own checks.
+fn is_allowed(make_edit: fn(edit Timeline)) -> Bool {
+  var before = timeline_with([(60, :sample), (61, :sample)])
+  before.skip_to(40)
+  for at in 20..=21 { before.file_report(at, reading(:idle, 900, 900)) }
+
+  var after = copy before, tx = saved_state.fake_tx("", Moment.epoch())
+  make_edit(edit after)
+  saved_state.run_rules(before, after, edit tx)
+  tx.broken_rule is none
+}
+
+test "the store refuses any change to what has been sent" {
+  step = Step { id: 9, author: "ann", action: :sample }
+  expect is_allowed(state => state.steps.remove(61))
+  expect not is_allowed(state => state.steps.remove(60))
+  expect not is_allowed(state => state.steps.put(59, step))
+  expect not is_allowed(state => { state.now = 39 })
+  expect not is_allowed(state => { state.delay = 19 })
+}
+
+test "the store refuses a report from the future, or a change to one that has arrived" {
+  expect is_allowed(state => state.reports.put(21, reading(:idle, 1, 1)))
+  expect not is_allowed(state => state.reports.put(20, reading(:idle, 1, 1)))
+  expect not is_allowed(state => state.reports.remove(20))
+  expect not is_allowed(state => state.reports.put(41, reading(:idle, 1, 1)))
+}
