@@ -33,13 +33,29 @@ pub fn Row.levels(self) -> Levels {
 // The entries are in order of time. Each report replaces the prediction for its minute, and the
 // later ones go on from there.
 pub fn predict(entries: [Entry], sent_through: Int) -> List<Row> {
+  claim result.size == entries.size
+  claim every i, row in result { is_row_for(row, entries[i], sent_through) }
+
   var rows = List<Row>()
-  for entry in entries {
+  for done, entry in entries {
+    invariant rows.size == done
+    invariant every i, row in rows { is_row_for(row, entries[i], sent_through) }
+
     status = status_of(entry, rows.last(), sent_through)
     rows.push(Row { at: entry.at, step: entry.step, status })
   }
 
   rows
+}
+
+pub spec fn is_row_for(row: Row, entry: Entry, sent_through: Int) -> Bool {
+  is_labeled_right = match row.status {
+    :confirmed(report) => entry.report == report
+    :sent(_) => entry.report is none and entry.at <= sent_through
+    :editable(_) => entry.report is none and entry.at > sent_through
+  }
+
+  row.at == entry.at and row.step == entry.step and is_labeled_right
 }
 
 fn status_of(entry: Entry, previous: Row?, sent_through: Int) -> Status {

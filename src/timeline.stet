@@ -65,12 +65,21 @@ pub fn Timeline.sent_through(self) -> Int { @now + @delay }
 // When a report that the spacecraft sent at this minute reaches the ground.
 fn Timeline.arrival_of(self, at: Minute) -> Int { at + @delay }
 
+spec fn Timeline.has_heard_of(self, at: Minute) -> Bool {
+  @reports.row(at) is not none and @now - at >= @delay
+}
+
 fn Timeline.arrived_report(self, at: Minute) -> Report? {
   if @arrival_of(at) <= @now { @reports.get(at) } else { none }
 }
 
 // The minutes that have a step or a report that has arrived, in order.
 fn Timeline.busy_minutes(self) -> List<Minute> {
+  claim every i in 1..result.size { result[i - 1] < result[i] }
+  claim every at: Minute {
+    result.has(at) == (@steps.row(at) is not none or @has_heard_of(at))
+  }
+
   var busy = @steps.all().keys() + @reports.all().keys().filter(at => @arrival_of(at) <= @now)
   busy.sort()
   busy.dedup()
@@ -78,6 +87,23 @@ fn Timeline.busy_minutes(self) -> List<Minute> {
 }
 
 pub fn Timeline.rows(self) -> List<Row> {
+  // There's one row for each minute that has a step or a report that has arrived, in order.
+  claim every i in 1..result.size { result[i - 1].at < result[i].at }
+  claim every at: Minute {
+    result.any(row => row.at == at) == (@steps.row(at) is not none or @has_heard_of(at))
+  }
+
+  claim every row in result { row.step == @steps.row(row.at) }
+
+  // Only what was reported is confirmed, and only once light has had time to bring it.
+  claim every row in result {
+    match row.status {
+      :confirmed(report) => @has_heard_of(row.at) and @reports.row(row.at) == report
+      :sent(_) => not @has_heard_of(row.at) and row.at - @now <= @delay
+      :editable(_) => not @has_heard_of(row.at) and row.at - @now > @delay
+    }
+  }
+
   entries =
     @busy_minutes().map(at => Entry { at, step: @steps.get(at), report: @arrived_report(at) })
   forecast.predict(entries, @sent_through())
