@@ -13,6 +13,9 @@ fn role_for(command: Command) -> Role {
 
 // Returns the reply.
 pub fn run(edit state: Timeline, member: Member, command: Command) -> Text {
+  claim if member.role is :planner { timeline.differs_only_in_plan(state, old state) }
+  claim if member.role is :instructor { identical(state.steps, old state.steps) }
+
   if member.role != role_for(command) { fail Refusal.needs_role(role_for(command)) }
   match command {
     :add(at, action) => return "OK {state.add_step(member.name, at, action)}"

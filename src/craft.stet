@@ -10,8 +10,8 @@ pub const battery_capacity = 1_000
 pub const battery_reserve = 300
 pub const memory_capacity = 2_000
 
-const charge_per_minute = 2
-const downlink_per_minute = 5
+pub const charge_per_minute = 2
+pub const downlink_per_minute = 5
 
 // A prediction assumes that every step runs in full, so either number may be below zero.
 pub data Levels { battery: Int, free_memory: Int }

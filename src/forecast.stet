@@ -35,11 +35,13 @@ pub fn Row.levels(self) -> Levels {
 pub fn predict(entries: [Entry], sent_through: Int) -> List<Row> {
   claim result.size == entries.size
   claim every i, row in result { is_row_for(row, entries[i], sent_through) }
+  claim follows_budget(result)
 
   var rows = List<Row>()
   for done, entry in entries {
     invariant rows.size == done
     invariant every i, row in rows { is_row_for(row, entries[i], sent_through) }
+    invariant follows_budget(rows)
 
     status = status_of(entry, rows.last(), sent_through)
     rows.push(Row { at: entry.at, step: entry.step, status })
@@ -56,6 +58,25 @@ pub spec fn is_row_for(row: Row, entry: Entry, sent_through: Int) -> Bool {
   }
 
   row.at == entry.at and row.step == entry.step and is_labeled_right
+}
+
+// Each prediction is the row above, plus what has been recovered since, less what the step uses.
+pub spec fn follows_budget(rows: [Row]) -> Bool {
+  every i, row in rows {
+    if i == 0 {
+      follows(row, craft.starting_levels, 0)
+    } else {
+      follows(row, rows[i - 1].levels(), row.at - rows[i - 1].at)
+    }
+  }
+}
+
+spec fn follows(row: Row, previous: Levels, waited: Int) -> Bool {
+  charged = min(previous.battery + waited * craft.charge_per_minute, craft.battery_capacity)
+  freed = min(previous.free_memory + waited * craft.downlink_per_minute, craft.memory_capacity)
+  row.status is :confirmed(_)
+    or (row.levels().battery == charged - (row.step?.action.energy() else 0)
+      and row.levels().free_memory == freed - (row.step?.action.data_size() else 0))
 }
 
 fn status_of(entry: Entry, previous: Row?, sent_through: Int) -> Status {
@@ -80,7 +101,45 @@ fn levels_at(at: Minute, previous: Row?) -> Levels {
 // How far a step is predicted to go below the battery's reserve, and beyond the memory.
 pub data Shortfall { battery: Int = 0, memory: Int = 0 }
 
+pub spec fn Row.is_below_reserve(self) -> Bool {
+  @step is not none and @status is not :confirmed(_) and @levels().battery < craft.battery_reserve
+}
+
+pub spec fn Row.overflows(self) -> Bool {
+  @step is some(step)
+    and step.action is not :turn(_)
+    and @status is not :confirmed(_)
+    and @levels().free_memory < 0
+}
+
+pub spec fn is_safe(rows: [Row]) -> Bool {
+  every row in rows { not row.is_below_reserve() and not row.overflows() }
+}
+
+// Each step that's in trouble was in that trouble before, and at least as deeply.
+pub spec fn is_no_worse(before: [Row], after: [Row]) -> Bool {
+  every row in after {
+    battery_is_no_worse = not row.is_below_reserve() or any was in before {
+      was.step == row.step
+        and was.is_below_reserve()
+        and was.levels().battery <= row.levels().battery
+    }
+
+    memory_is_no_worse = not row.overflows() or any was in before {
+      was.step == row.step
+        and was.overflows()
+        and was.levels().free_memory <= row.levels().free_memory
+    }
+
+    battery_is_no_worse and memory_is_no_worse
+  }
+}
+
 pub fn Row.shortfall(self) -> Shortfall {
+  claim result.battery
+    == if @is_below_reserve() { craft.battery_reserve - @levels().battery } else { 0 }
+  claim result.memory == if @overflows() { -@levels().free_memory } else { 0 }
+
   step = @step else return Shortfall {}
   if @status is :confirmed(_) { return Shortfall {} }
 
@@ -94,6 +153,9 @@ pub fn Row.shortfall(self) -> Shortfall {
 
 // Refuses an edit that leaves any step shorter than it was. A new step may not be short at all.
 pub fn check_no_new_trouble(before: [Row], after: [Row]) {
+  claim if succeeds { is_no_worse(before, after) }
+  claim if is_safe(before) or is_safe(after) { succeeds == is_safe(after) }
+
   for row in after {
     shortfall = row.shortfall()
     if shortfall == (Shortfall {}) { continue }

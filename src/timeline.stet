@@ -95,6 +95,8 @@ pub fn Timeline.rows(self) -> List<Row> {
 
   claim every row in result { row.step == @steps.row(row.at) }
 
+  claim forecast.follows_budget(result)
+
   // Only what was reported is confirmed, and only once light has had time to bring it.
   claim every row in result {
     match row.status {
@@ -111,11 +113,23 @@ pub fn Timeline.rows(self) -> List<Row> {
 
 // ## Planning
 
+pub spec fn differs_only_in_plan(a: Timeline, b: Timeline) -> Bool {
+  identical(a, Timeline { ..b, steps: a.steps, next_id: a.next_id })
+}
+
 fn Timeline.check_reachable(self, at: Minute) {
   if at <= @sent_through() { fail Refusal.too_late(@sent_through()) }
 }
 
 pub fn Timeline.add_step(edit self, author: Name, at: Minute, action: Action) -> StepId {
+  claim if succeeds {
+    at > @now + @delay and @steps.row(at) == Step { id: result, author, action }
+  }
+
+  claim forecast.is_no_worse((old self).rows(), @rows())
+  claim if forecast.is_safe((old self).rows()) { forecast.is_safe(@rows()) }
+  claim if fails { identical(self, old self) }
+
   @check_reachable(at)
   if @steps.has(at) { fail Refusal.taken(at) }
   if @steps.size() >= max_steps { fail Refusal.full }
@@ -129,6 +143,10 @@ pub fn Timeline.add_step(edit self, author: Name, at: Minute, action: Action) ->
 }
 
 pub fn Timeline.move_step(edit self, id: StepId, to: Minute) {
+  claim forecast.is_no_worse((old self).rows(), @rows())
+  claim if forecast.is_safe((old self).rows()) { forecast.is_safe(@rows()) }
+  claim if fails { identical(self, old self) }
+
   (from, step) = @find_step(id)
   @check_reachable(from)
   @check_reachable(to)
