@@ -86,7 +86,14 @@ fn Model.move(edit self, id: Int, to: Int?) -> Text {
   step = @steps.first_where(other => other.id == id) else return "missing"
   if step.at <= @now + delay { return "too-late" }
   if to is some(at) { return @place(Planned { ..step, at }) }
+
+  // The server doesn't check a drop for new trouble, so there mustn't be any.
+  before = @view().shortfalls
   @steps.retain(other => other.id != id)
+  for other, (battery, memory) in @view().shortfalls {
+    expect battery <= before[other].0 and memory <= before[other].1
+  }
+
   "OK"
 }
 
