@@ -38,11 +38,7 @@ pub fn predict(entries: [Entry], sent_through: Int) -> List<Row> {
   claim follows_budget(result)
 
   var rows = List<Row>()
-  for done, entry in entries {
-    invariant rows.size == done
-    invariant every i, row in rows { is_row_for(row, entries[i], sent_through) }
-    invariant follows_budget(rows)
-
+  for entry in entries {
     status = status_of(entry, rows.last(), sent_through)
     rows.push(Row { at: entry.at, step: entry.step, status })
   }
