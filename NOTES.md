@@ -24,3 +24,22 @@ SPEC.md is a short brief, so these were decided here.
    step that is in trouble marked.
 6. Only planners change the plan, and only instructors report or move the clock.
 7. Nothing that the server has acknowledged or shown is lost in a crash.
+
+## Other rules
+- Any planner may move or drop any step. It keeps its author's name and its number, and a number is
+  never used again.
+- A step in trouble may be moved to a minute where it's still in trouble, but no deeper.
+- Predictions assume that every step runs in full, even one in trouble, so a level may be negative.
+- A turn stores nothing, so it's never in trouble for memory.
+- A past step with no report of its own keeps its prediction and any `trouble=` mark, but the `NOW`
+  line counts only the steps after the current minute.
+- Reports may be filed in any order. One for an earlier minute never overrides a later one.
+- Mission time stands still while the server is down or can't save, and then goes on at the same
+  speed. The machine's date doesn't affect it. The clock is held when it reaches 9999:59.
+- A rehearsal holds 2,000 steps, sent ones included, and 4,000 reports. A line may have 512 bytes.
+- A name is 1 to 32 ASCII letters, digits, `-` or `_`. The server exits with 2 if one isn't, or if no
+  instructor is named, or one who has no token.
+- A connection has 60 seconds to sign in, and one try. After that it may stay silent for ever, a
+  mistyped command doesn't close it, and a blank line gets no reply.
+- A slow console skips ahead to the latest timeline. It's disconnected if it reads nothing for 60
+  seconds while an update waits.

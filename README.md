@@ -1,4 +1,109 @@
 # Timeline Behind Light Delay
 
 A TCP server for rehearsing operations with a spacecraft so distant that commands take many minutes
-to reach it. SPEC.md describes it.
+to reach it. Planners put turns, photographs and sampling attempts on one timeline, and the server
+predicts battery charge and free memory. An instructor reports what really happened. When a report
+arrives, every console is shown which steps are now in trouble, and which can still be changed.
+
+## Running it
+
+    stet build
+    export TOKENS=ann:ann-0123456789abcdef,ivy:ivy-0123456789abcdef
+    tmp/main --listen 127.0.0.1:7000 --instructor ivy --data data
+
+Everyone in `TOKENS` is a planner, unless an `--instructor` names them. Use random tokens for a real
+rehearsal, and a network or a tunnel that you trust, since nothing is encrypted. The folder holds one
+rehearsal, so give the next one a new folder.
+
+A console is any program that sends lines, such as `nc 127.0.0.1 7000`. This is Ann's, with `>`
+before what she types:
+
+    > LOGIN ann-0123456789abcdef
+    OK ann planner
+    NOW 0:00 speed=0 delay=0:20 sent-through=0:20 predicted battery=1000 free=2000
+    > ADD 0:15 sample
+    ERR too-late commands have already left for every minute through 0:20
+    > ADD 0:30 sample
+    OK 1
+    AT 0:30 editable step=1 by=ann action=sample predicted battery=750 free=1600
+    NOW 0:00 speed=0 delay=0:20 sent-through=0:20 predicted battery=1000 free=2000
+    > ADD 1:30 sample
+    OK 2
+    AT 1:30 editable step=2 by=ann action=sample predicted battery=620 free=1500
+    NOW 0:00 speed=0 delay=0:20 sent-through=0:20 predicted battery=1000 free=2000
+
+Ivy signs in on another console, and sends `SKIP 0:50` and then `REPORT 0:30 failed 320 1900`. Ann
+sees her second attempt get into trouble, and puts it off until the battery has recovered:
+
+    AT 0:30 sent step=1 by=ann action=sample predicted battery=750 free=1600
+    NOW 0:50 speed=0 delay=0:20 sent-through=1:10 predicted battery=790 free=1700
+    AT 0:30 confirmed step=1 by=ann action=sample outcome=failed reported battery=320 free=1900
+    AT 1:30 editable step=2 by=ann action=sample predicted battery=190 free=1600 trouble=battery
+    NOW 0:50 speed=0 delay=0:20 sent-through=1:10 predicted battery=360 free=2000 trouble-sent=0 trouble-editable=1
+    > MOVE 2 2:30
+    OK
+    GONE 1:30
+    AT 2:30 editable step=2 by=ann action=sample predicted battery=310 free=1600
+    NOW 0:50 speed=0 delay=0:20 sent-through=1:10 predicted battery=360 free=2000
+
+## The spacecraft
+
+It starts with a full battery of 1,000 Wh, of which 300 are the reserve, and 2,000 MB of free memory.
+Each minute, sunlight adds 2 Wh and the downlink frees 5 MB. A minute has room for one step.
+
+| Step | Battery | Memory |
+|-|-|-|
+| `turn DEGREES`, from -180 to 180 but not 0 | 1 Wh for each 3 degrees, rounded up | none |
+| `photo FRAMES`, from 1 to 100 | 2 Wh a frame | 20 MB a frame |
+| `sample` | 250 Wh | 400 MB |
+
+## The protocol
+
+Times are mission time, as `H:MM`. The first line has to be `LOGIN TOKEN`. Commands may be in either
+case, and each gets one reply, which is `OK` or `ERR word explanation`.
+
+| Who | Command | What it does | Its `ERR` words |
+|-|-|-|-|
+| Planner | `ADD TIME STEP` | Adds a step, and replies with its number | `too-late` `taken` `battery` `memory` `full` |
+| Planner | `MOVE NUMBER TIME` | Moves a step | `missing` `too-late` `taken` `battery` `memory` |
+| Planner | `DROP NUMBER` | Removes a step | `missing` `too-late` |
+| Instructor | `REPORT TIME OUTCOME BATTERY FREE` | Says how a minute really ended. `OUTCOME` is `done` or `failed`, or `idle` if it had no step | `future` `confirmed` `outcome` `full` |
+| Instructor | `SPEED N` | Runs the clock at `N` times real time, up to 3600. It starts at 0, which holds it | |
+| Instructor | `SKIP TIME` | Moves the clock forward to that time | `past` |
+| Instructor | `DELAY TIME` | Sets the one-way light delay (0:20 at first), at 0:00 on an empty timeline | `begun` |
+
+Any command may also get `syntax`, `forbidden`, or if the disk fails, `unsaved` or `unsure`. After
+`unsure` or no reply it may have been saved, so look at the timeline. Other errors change nothing.
+
+A step is **editable** while its time is later than the clock plus the delay, and **sent** from then
+on. A report arrives one delay after its minute, and only then is that minute **confirmed**. Until
+then nobody is shown it, and the instructor can replace it.
+
+A console is sent the whole timeline when it signs in, and then whatever changes:
+
+| Line | Meaning |
+|-|-|
+| `AT TIME …` | Replaces the line for that minute. The levels are those after its step. `trouble=` marks a step that's predicted to go below the reserve or overflow the memory |
+| `GONE TIME` | That minute no longer has a step |
+| `NOW TIME …` | Ends each update, with the clock and the levels predicted for this minute. If future steps are in trouble, it counts those that are sent and those that are still editable |
+| `BYE reason` | The server is closing the connection |
+
+## What's proved
+
+- No change adds, moves or drops a step at a minute that a command can't reach. The clock never goes
+  back, and the delay can't change under a step, so a sent step stays sent.
+- No report is filed before its minute, or changed once it has arrived.
+- The timeline has a row for each step and each report that has arrived, and no others. A row is
+  confirmed exactly when its report has arrived, and then holds just what was reported. The others
+  are editable exactly when a command can reach them.
+- Each prediction is the row above, plus what has been recovered since, less what the step uses. So
+  it doesn't depend on a report that's still on its way. The costs themselves are only tested.
+- Adding or moving a step leaves none below the reserve or over the memory, unless that step was
+  already at least as short. This holds because the edited plan is checked on every call.
+- A planner's command changes only the steps, and an instructor's never changes them.
+
+The rest is only tested: that fair commands are accepted and do what they say, that dropping a step
+makes no trouble, step numbers, sign-in, the running clock, the text of the lines (including the
+`NOW` line's numbers), that consoles stay in step, and that nothing acknowledged or shown is lost in
+a crash. The tests compare random rehearsals with an independent model, simulate races and disk
+faults, and run the built server with a full timeline and 100 consoles.
