@@ -4,13 +4,13 @@ import random
 import ./mirror { Mirror }
 import ./team
 
-const delay = 7
-
-data Planned { id: Int, at: Int, action: Text, energy: Int, data_size: Int }
+data Planned { id: Int, author: Text, at: Int, action: Text, energy: Int, data_size: Int }
 data Reading { outcome: Text, battery: Int, free: Int }
 
 data Model {
   now: Int = 0,
+  speed: Int = 0,
+  delay: Int = 20,
   count: Int = 0,
   steps: List<Planned> = [],
   reports: Map<Int, Reading> = Map(),
@@ -27,8 +27,8 @@ fn Model.view(self) -> View {
     battery = min(battery + 2, 1000)
     free = min(free + 5, 2000)
     planned = @steps.first_where(step => step.at == minute)
-    label = planned.map(step => " step={step.id} by=ann action={step.action}") else ""
-    if minute + delay <= @now and @reports.get(minute) is some(report) {
+    label = planned.map(step => " step={step.id} by={step.author} action={step.action}") else ""
+    if minute + @delay <= @now and @reports.get(minute) is some(report) {
       battery = report.battery
       free = report.free
       view.lines[clock(minute)] =
@@ -42,7 +42,7 @@ fn Model.view(self) -> View {
       var troubles = List<Str>()
       if short.0 > 0 { troubles.push("battery") }
       if short.1 > 0 { troubles.push("memory") }
-      is_sent = minute <= @now + delay
+      is_sent = minute <= @now + @delay
       if minute > @now and not troubles.is_empty() {
         if is_sent { stuck += 1 } else { fixable += 1 }
       }
@@ -56,7 +56,7 @@ fn Model.view(self) -> View {
   }
 
   view.lines["NOW"] =
-    "{clock(@now)} speed=0 delay={clock(delay)} sent-through={clock(@now + delay)}"
+    "{clock(@now)} speed={@speed} delay={clock(@delay)} sent-through={clock(@now + @delay)}"
       + " predicted {levels_now}"
       + (if stuck + fixable == 0 { "" } else { " trouble-sent={stuck} trouble-editable={fixable}" })
   view
@@ -66,7 +66,7 @@ fn Model.view(self) -> View {
 // or the first word of the refusal.
 fn Model.place(edit self, step: Planned) -> Text {
   others = @steps.filter(other => other.id != step.id)
-  if step.at <= @now + delay { return "too-late" }
+  if step.at <= @now + @delay { return "too-late" }
   if others.any(other => other.at == step.at) { return "taken" }
 
   edited = Model { ..self, steps: others + [step] }
@@ -84,7 +84,7 @@ fn Model.place(edit self, step: Planned) -> Text {
 // With no destination, the step is dropped.
 fn Model.move(edit self, id: Int, to: Int?) -> Text {
   step = @steps.first_where(other => other.id == id) else return "missing"
-  if step.at <= @now + delay { return "too-late" }
+  if step.at <= @now + @delay { return "too-late" }
   if to is some(at) { return @place(Planned { ..step, at }) }
 
   // The server doesn't check a drop for new trouble, so there mustn't be any.
@@ -99,61 +99,109 @@ fn Model.move(edit self, id: Int, to: Int?) -> Text {
 
 fn Model.report(edit self, at: Int, reading: Reading) -> Text {
   if at > @now { return "future" }
-  if @reports.has(at) and at + delay <= @now { return "confirmed" }
+  if @reports.has(at) and at + @delay <= @now { return "confirmed" }
   if @steps.any(step => step.at == at) != (reading.outcome != "idle") { return "outcome" }
   @reports[at] = reading
   "OK"
 }
 
-// Gives the model a random command, and returns its line and the model's answer.
-fn Model.try_something(edit self, edit rng: random.Rng) -> (Text, Text) {
-  soon = @now + rng.below(40)
-  recent_id = max(@count + 1 - rng.below(6), 1)
-  match rng.below(10) {
-    0..=3 => {
-      size = 1 + rng.below(60)
-      id = @count + 1
-      step = match rng.below(3) {
-        0 => Planned { id, at: soon, action: "turn:{-size}", energy: (size + 2) / 3, data_size: 0 }
-        1 => Planned {
-          id,
-          at: soon,
-          action: "photo:{size}",
-          energy: 2 * size,
-          data_size: 20 * size,
-        }
-        else => Planned { id, at: soon, action: "sample", energy: 250, data_size: 400 }
-      }
+fn Model.set_delay(edit self, delay: Int) -> Text {
+  if @now != 0 or not @steps.is_empty() { return "begun" }
+  @delay = delay
+  "OK"
+}
 
-      answer = @place(step)
-      if answer == "OK" { @count = id }
-      ("ADD {clock(soon)} {step.action.replace(":", " ")}", answer)
+fn Model.skip(edit self, to: Int) -> Text {
+  if to < @now { return "past" }
+  @now = to
+  "OK"
+}
+
+fn draw_step(id: Int, author: Str, at: Int, edit rng: random.Rng) -> Planned {
+  match rng.below(3) {
+    0 => {
+      angle = 1 + rng.below(180)
+      action = "turn:{["", "-"][rng.below(2)]}{angle}"
+      Planned { id, author, at, action, energy: (angle + 2) / 3, data_size: 0 }
     }
-    4 => ("MOVE {recent_id} {clock(soon)}", @move(recent_id, soon))
-    5 => ("DROP {recent_id}", @move(recent_id, none))
-    6 | 7 => {
-      at = max(@now + 1 - rng.below(12), 0)
-      outcome = ["done", "failed", "idle"][rng.below(3)]
-      reading = Reading { outcome, battery: rng.below(1001), free: rng.below(2001) }
-      ("REPORT {clock(at)} {outcome} {reading.battery} {reading.free}", @report(at, reading))
+    1 => {
+      frames = 1 + rng.below(100)
+      action = "photo:{frames}"
+      Planned { id, author, at, action, energy: 2 * frames, data_size: 20 * frames }
     }
+    else => Planned { id, author, at, action: "sample", energy: 250, data_size: 400 }
+  }
+}
+
+// Gives the model a random command of a planner's, and returns its line and the model's answer.
+fn Model.try_planning(edit self, author: Str, edit rng: random.Rng) -> (Text, Text) {
+  soon = max(@now + @delay - 5 + rng.below(40), 0)
+  recent_id = max(@count + 1 - rng.below(6), 1)
+  match rng.below(6) {
+    0 => ("MOVE {recent_id} {clock(soon)}", @move(recent_id, soon))
+    1 => ("DROP {recent_id}", @move(recent_id, none))
     else => {
-      @now += rng.below(6)
-      ("SKIP {clock(@now)}", "OK")
+      step = draw_step(@count + 1, author, soon, edit rng)
+      answer = @place(step)
+      if answer == "OK" { @count = step.id }
+      line = "ADD {clock(soon)} {step.action.replace(":", " ")}"
+      (line, if answer == "OK" { "OK {step.id}" } else { answer })
     }
   }
 }
 
-fn answer_to(edit state: Timeline, line: Str) -> Text {
-  role: Role = if line.starts_with("REPORT") or line.starts_with("SKIP") {
-    :instructor
+// The same, for an instructor's.
+fn Model.try_instructing(edit self, edit rng: random.Rng) -> (Text, Text) {
+  match rng.below(10) {
+    0 => {
+      delay = 1 + rng.below(30)
+      ("DELAY {clock(delay)}", @set_delay(delay))
+    }
+    1 => {
+      @speed = [0, 0, 60, 120][rng.below(4)]
+      ("SPEED {@speed}", "OK")
+    }
+    2..=4 => {
+      to = max(@now - 1 + rng.below(7), 0)
+      ("SKIP {clock(to)}", @skip(to))
+    }
+    else => {
+      // A report is drawn near one of its two deadlines: its own minute, or its arrival.
+      at = max(@now - [0, @delay][rng.below(2)] + 2 - rng.below(6), 0)
+      outcome = ["done", "failed", "idle"][rng.below(3)]
+      reading = Reading { outcome, battery: rng.below(1001), free: rng.below(2001) }
+      ("REPORT {clock(at)} {outcome} {reading.battery} {reading.free}", @report(at, reading))
+    }
+  }
+}
+
+// One command in ten is from the wrong role, and has to change nothing.
+fn Model.try_something(edit self, member: Member, edit rng: random.Rng) -> (Text, Text) {
+  is_allowed = rng.below(10) > 0
+  var edited = copy self
+  (line, answer) = if (member.role is :planner) == is_allowed {
+    edited.try_planning(member.name, edit rng)
   } else {
-    :planner
+    edited.try_instructing(edit rng)
   }
 
+  if not is_allowed { return (line, "forbidden") }
+  self = edited
+  (line, answer)
+}
+
+fn draw_member(edit rng: random.Rng) -> Member {
+  match rng.below(5) {
+    0 | 1 => team.signed_in_as("ann", :planner)
+    2 => team.signed_in_as("bo", :planner)
+    3 => team.signed_in_as("ivy", :instructor)
+    else => team.signed_in_as("jo", :instructor)
+  }
+}
+
+fn answer_to(edit state: Timeline, member: Member, line: Str) -> Text {
   command = protocol.parse_command(line) else panic("{line} isn't a command")
-  reply = run(edit state, team.signed_in_as("ann", role), command) catch e { e.explain() }
-  "{reply.cut(' ').0}"
+  run(edit state, member, command) catch e { "{e.explain().cut(' ').0}" }
 }
 
 // A console, which knows only the updates that it has been sent.
@@ -161,6 +209,7 @@ data Screen { mirror: Mirror = Mirror.new(), lines: Map<Text, Text> = Map() }
 
 fn Screen.refresh(edit self, state: Timeline) {
   update = @mirror.catch_up(state)
+  if update.lines().last() is some(last) { expect last.starts_with("NOW") }
   for line in update.lines() {
     words = line.words().list()
     match words {
@@ -172,16 +221,24 @@ fn Screen.refresh(edit self, state: Timeline) {
   }
 }
 
-// Returns the answers that came up.
-fn rehearse(seed: u64, length: Int) -> Set<Text> {
-  var rng = random.new(seed), model = Model {}, state = timeline.empty(), answers = Set<Text>()
-  var quick = Screen {}, slow = Screen {}
+// Returns the first words of the answers that came up.
+fn rehearse(seed: u64, delay: timeline.Delay, length: Int) -> Set<Text> {
+  var rng = random.new(seed), model = Model { delay }, state = timeline.empty()
+  var quick = Screen {}, slow = Screen {}, answers = Set<Text>()
   state.set_delay(delay)
   for turn in 0..length {
-    (line, expected) = model.try_something(edit rng)
-    expect (line, answer_to(edit state, line)) == (line, expected)
-    answers.add(expected)
-    timeline.count_change(edit state)
+    before = copy state
+    if rng.below(5) == 0 {  // A second goes by.
+      model.now += model.speed / 60
+      state.pass(state.speed / 60)
+    } else {
+      member = draw_member(edit rng)
+      (line, expected) = model.try_something(member, edit rng)
+      expect (line, answer_to(edit state, member, line)) == (line, expected)
+      answers.add(expected.cut(' ').0)
+    }
+
+    expect timeline.finish_change(before, edit state)
 
     quick.refresh(state)
     expect quick.lines == model.view().lines
@@ -194,11 +251,20 @@ fn rehearse(seed: u64, length: Int) -> Set<Text> {
   answers
 }
 
-test "any rehearsal gets the model's answers, and consoles show what it does" (seed: u64) {
-  _ = rehearse(seed, 60)
+// The model steps through every minute, so a longer delay would only make it slow.
+type ShortDelay = Int where 1 <= it <= 90
+
+test "any rehearsal gets the model's answers, and consoles show what it does" (
+  seed: u64,
+  delay: ShortDelay,
+) {
+  _ = rehearse(seed, delay, 80)
 }
 
 test "a long rehearsal agrees with the model on every kind of answer" {
-  expect rehearse(each(1, 2, 3), 500).keys().sorted()
-    == ["OK", "battery", "confirmed", "future", "memory", "missing", "outcome", "taken", "too-late"]
+  (seed, delay) = each((u64(1), 1), (u64(2), 7), (u64(3), 45))
+  expect rehearse(seed, delay, 700).keys().sorted() == [
+    "OK", "battery", "begun", "confirmed", "forbidden", "future", "memory", "missing", "outcome",
+    "past", "taken", "too-late",
+  ]
 }

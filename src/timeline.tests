@@ -1,7 +1,12 @@
 pub fn empty() -> Timeline { Timeline {} }
 
-// Does what the store does after each change.
-pub fn count_change(edit state: Timeline) { state.revision += 1 }
+// Does what the store does after each change, and returns whether its rules allow the change.
+pub fn finish_change(before: Timeline, edit after: Timeline) -> Bool {
+  var tx = saved_state.fake_tx("", Moment.epoch())
+  after.revision += 1
+  saved_state.run_rules(before, after, edit tx)
+  tx.broken_rule is none
+}
 
 fn timeline_with(steps: [(Minute, Action)]) -> Timeline {
   var state = Timeline {}
@@ -161,10 +166,9 @@ fn is_allowed(make_edit: fn(edit Timeline)) -> Bool {
   before.skip_to(40)
   for at in 20..=21 { before.file_report(at, reading(:idle, 900, 900)) }
 
-  var after = copy before, tx = saved_state.fake_tx("", Moment.epoch())
+  var after = copy before
   make_edit(edit after)
-  saved_state.run_rules(before, after, edit tx)
-  tx.broken_rule is none
+  finish_change(before, edit after)
 }
 
 test "the store refuses any change to what has been sent" {
