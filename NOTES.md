@@ -40,6 +40,7 @@ SPEC.md is a short brief, so these were decided here.
 - A name is 1 to 32 ASCII letters, digits, `-` or `_`. The server exits with 2 if one isn't, or if no
   instructor is named, or one who has no token.
 - A connection has 60 seconds to sign in, and one try. After that it may stay silent for ever, a
-  mistyped command doesn't close it, and a blank line gets no reply.
+  mistyped command doesn't close it, and a blank line gets no reply. A line that it has begun has to
+  end within 60 seconds.
 - A slow console skips ahead to the latest timeline. It's disconnected if it reads nothing for 60
   seconds while an update waits.

@@ -313,3 +313,50 @@ test "a console that stops reading holds nobody up" {
     }
   })
 }
+
+test "a connection has 60 seconds to sign in, however it spends them" {
+  with_server(() => {
+    // It types the start of its line after this long, and the rest just before or after the limit.
+    pause = each(0s, 55s)
+    for name in ["prompt", "late", "silent"] { _ = write_bytes(name, "", 1ms) }
+    wait(pause)
+    for name in ["prompt", "late"] { _ = write_bytes(name, "LOGIN ", 1ms) }
+    wait(59s - pause)
+    expect ask("prompt", "bo-0123456789abcdef") == "OK bo planner"
+    expect not write_bytes("silent", "", 1ms).is_closed()
+
+    wait(2s)
+    for name in ["late", "silent"] {
+      reply = write_bytes(name, "", 1s)
+      expect reply.bytes() == "BYE timed out\n"
+      expect reply.is_closed()
+    }
+
+    expect ask("prompt", "ADD 1:00 sample") == "OK 1"
+  })
+}
+
+test "a member has 60 seconds to finish a line" {
+  with_server(() => {
+    for name in ["ann", "bo"] { _ = write_bytes(name, "DROP ", 1ms) }
+    wait(59s)
+    expect ask("ann", "1") == "ERR missing there is no step 1"
+    wait(2s)
+    expect updates("bo") == ["BYE timed out"]
+  })
+}
+
+test "a console is disconnected once it has left an update unread for 60 seconds" {
+  with_server(() => {
+    // Bo and Ivy are sent more than the 64 KB that the network holds for each of them.
+    for id in 1..=60 {
+      expect ask("ann", "ADD 1:{(60 - id).zero_pad(2)} turn 12") == "OK {id}"
+    }
+
+    wait(55s)
+    expect not write_bytes("ivy", "", 1s).is_closed()
+    wait(6s)
+    expect write_bytes("bo", "", 1s).is_closed()
+    expect ask("ivy", "SKIP 0:01") == "OK"
+  })
+}

@@ -2,6 +2,7 @@
 // console is only shown what's on disk.
 import error
 import net
+import tasks
 import server/listener
 import server/rules
 import ./commands
@@ -12,10 +13,11 @@ import ./team { Member, Team }
 import ./timeline { database }
 
 const max_line_size = 512
+const time_to_sign_in = 60s
 
 pub const options: listener.Options = listener.Options {
-  idle_timeout: 60s,  // This is the time to sign in.
-  request_read_timeout: 30s,
+  idle_timeout: time_to_sign_in,
+  request_read_timeout: time_to_sign_in,  // This is for every line, so it includes the first.
   shutdown_timeout: 4s,
   files_per_connection: 0,
   memory_per_connection: 2 << 20,  // Each has a mirror of the timeline, which may be full.
@@ -42,7 +44,9 @@ pub fn handle_connection(edit connection: listener.Connection, members: Team) {
 // A stranger gets one line, since they may be guessing tokens or speaking some other protocol.
 fn sign_in(edit connection: listener.Connection, members: Team) -> Member? {
   connection.mark_idle()
-  line = connection.read_line(max_line_size)
+
+  // The listener's own limits start again at the line's first byte.
+  line = tasks.limit_waits(time_to_sign_in, () => connection.read_line(max_line_size))
   token = protocol.parse_login(line) else {
     connection.send("BYE begin with LOGIN and your token\n")
     return none
