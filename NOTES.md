@@ -35,7 +35,8 @@ SPEC.md is a short brief, so these were decided here.
   line counts only the steps after the current minute.
 - Reports may be filed in any order. One for an earlier minute never overrides a later one.
 - Mission time stands still while the server is down or can't save, and then goes on at the same
-  speed. The machine's date doesn't affect it. The clock is held when it reaches 9999:59.
+  speed. It falls behind while a save takes over a second, and doesn't catch up. The machine's date
+  doesn't affect it. The clock is held when it reaches 9999:59.
 - A rehearsal holds 2,000 steps, sent ones included, and 4,000 reports. A line may have 512 bytes.
 - A name is 1 to 32 ASCII letters, digits, `-` or `_`. The server exits with 2 if one isn't, or if no
   instructor is named, or one who has no token.

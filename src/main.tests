@@ -1,4 +1,5 @@
 // These tests run the real main on a simulated network, disk and clock.
+import sim
 import tasks
 import server/scenarios {
   close, kill, move_clock, power_loss, send_sigterm, set_disk_fault, start, wait, write_bytes,
@@ -358,5 +359,52 @@ test "a console is disconnected once it has left an update unread for 60 seconds
     wait(6s)
     expect write_bytes("bo", "", 1s).is_closed()
     expect ask("ivy", "SKIP 0:01") == "OK"
+  })
+}
+
+test "however SPEED 0 races a tick, the clock stays where consoles first see it held" {
+  with_server(() => {
+    expect ask("ivy", "SPEED 3600") == "OK"
+    _ = updates("bo")
+
+    // Each save takes long enough that the next tick is due when it ends.
+    set_disk_fault(:slow(1s))
+    simulate(only: [], () => {
+      wait(Duration.from_ms(Sim.below(3_000)))
+      expect ask("ivy", "SPEED 0") == "OK"
+    })
+
+    set_disk_fault(:ok)
+    wait(10s)
+    expect updates("bo").filter(line => line.contains("speed=0")) == whole_timeline()
+  })
+}
+
+test "the ticks that a slow disk held up aren't made up later, at another speed" {
+  with_server(() => {
+    expect ask("ann", "ADD 12:00 sample") == "OK 1"
+    expect ask("ivy", "SPEED 60") == "OK"
+    set_disk_fault(:slow(each(2s, 5s)))
+    wait(60s)
+    set_disk_fault(:ok)
+
+    // Less than an hour has passed, and each second is now worth another.
+    expect ask("ivy", "SPEED 3600") == "OK"
+    wait(8s)
+    expect ask("ann", "MOVE 1 12:01") == "OK"
+    wait(10s)
+    expect ask("ann", "DROP 1").starts_with("ERR too-late")
+  })
+}
+
+test "the clock keeps its speed, though each save takes part of a second" {
+  with_server(() => {
+    (speed, expected) = each((7, "0:14"), (90, "3:00"), (3600, "120:00"))
+    expect ask("ivy", "SPEED {speed}") == "OK"
+    set_disk_fault(:slow(100ms))  // This delays each sync, and the store may make several in a row.
+    wait(110s)
+    set_disk_fault(:ok)
+    wait(10s)
+    expect mission_time() == expected
   })
 }

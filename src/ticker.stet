@@ -9,7 +9,9 @@ pub fn run() {
   var next_tick = Clock.monotonic(), spare_seconds = 0
   loop {
     // Ticks are scheduled from the first one, so that the time spent saving doesn't slow the clock.
-    next_tick += 1s
+    // But those that were missed aren't made up, since they would count at whatever speed came
+    // next.
+    next_tick = max(next_tick + 1s, Clock.monotonic())
     if tasks.sleep(max(next_tick - Clock.monotonic(), 0s)) is not :woke { return }
 
     speed = database.state().speed
@@ -20,10 +22,7 @@ pub fn run() {
 }
 
 fn pass(minutes: Size, speed: Speed) {
-  database.change(rules.no_caller(), (state, _) => {
-    // The instructor may have held the clock while this change waited for its turn.
-    if state.speed == speed { state.pass(minutes) }
-  }) catch e {
+  database.change(rules.no_caller(), (state, _) => state.pass(minutes, speed)) catch e {
     Log.line("can't advance the mission clock: {e}")
   }
 }

@@ -201,8 +201,17 @@ pub fn Timeline.skip_to(edit self, minute: Minute) {
   @now = minute
 }
 
-// The clock is held when it reaches the last minute.
-pub fn Timeline.pass(edit self, elapsed: Size) {
+// Adds minutes that went by at `speed`, unless an instructor has since held the clock or changed
+// its speed. The clock is held when it reaches the last minute.
+pub fn Timeline.pass(edit self, elapsed: Size, speed: Speed) {
+  claim if old @speed == 0 { identical(self, old self) }
+  claim if old @speed == speed and speed > 0 {
+    @now == min(old @now + elapsed, minutes.last_minute)
+  }
+
+  claim identical(self, Timeline { ..old self, now: @now, speed: @speed })
+
+  if @speed == 0 or @speed != speed { return }
   @now = min(@now + elapsed, minutes.last_minute)
   if @now == minutes.last_minute { @speed = 0 }
 }

@@ -69,16 +69,23 @@ test "the delay is fixed once there's a step or the clock has moved" {
   var state = Timeline {}, planned = timeline_with([(60, :sample)])
   state.set_delay(90)
   expect state.add_step("ann", 90, :sample) fails :too_late(90)
-  state.pass(1)
+  state.skip_to(1)
   expect state.set_delay(5) fails :begun
   expect planned.set_delay(5) fails :begun
+}
+
+test "a tick that was counted before the speed changed doesn't move the clock" {
+  var state = Timeline {}
+  state.set_speed(each(0, 1))
+  state.pass(60, speed: 3_600)
+  expect state.now == 0
 }
 
 test "the clock is held at the last minute" {
   var state = Timeline {}
   state.set_speed(3_600)
   state.skip_to(minutes.last_minute - 1)
-  state.pass(60)
+  state.pass(60, speed: 3_600)
   expect state.now == minutes.last_minute and state.speed == 0
 }
 
@@ -131,7 +138,7 @@ test "a report can be corrected until it arrives, and has to match the plan" {
 
   state.file_report(30, reading(:done, 1, 1))
   state.file_report(30, reading(:done, 2, 2))
-  state.pass(1)
+  state.skip_to(50)
   expect state.levels() == [(2, 2)]
   expect state.file_report(30, reading(:done, 3, 3)) fails :confirmed(30)
 }
