@@ -8,11 +8,21 @@ import server/scenarios {
 
 with scenarios
 
-const tokens = "TOKENS=ann:ann-0123456789abcdef,bo:bo-0123456789abcdef,ivy:ivy-0123456789abcdef"
+const tokens = "TOKENS=ann:ann-0123456789abcdef,bo:bo-0123456789abcdef,ivy:ivy-0123456789abcdef,"
+  + "jo:jo-0123456789abcdef"
 
-// Ann and Bo are planners, and Ivy is the instructor. Each has a connection of that name.
+// Ann and Bo are planners, and Ivy is an instructor. Each has a connection of that name. Jo is a
+// second instructor, who hasn't signed in.
 fn with_server(scenario: fn()) {
-  settings: List<Str> = [tokens, "--listen", "127.0.0.1:8090", "--instructor", "ivy"]
+  settings: List<Str> = [
+    tokens,
+    "--listen",
+    "127.0.0.1:8090",
+    "--instructor",
+    "ivy",
+    "--instructor",
+    "jo",
+  ]
   scenarios.run(main, settings: settings, () => {
     sign_everyone_in()
     scenario()
@@ -406,5 +416,62 @@ test "the clock keeps its speed, though each save takes part of a second" {
     set_disk_fault(:ok)
     wait(10s)
     expect mission_time() == expected
+  })
+}
+
+// Returns Ivy's reply and Jo's.
+fn race_instructors(ivys_line: Str, jos_line: Str) -> (Text, Text) {
+  expect ask("jo", "LOGIN jo-0123456789abcdef") == "OK jo instructor"
+  simulate(only: [], () => tasks.all(() => ask("ivy", ivys_line), () => ask("jo", jos_line)))
+}
+
+test "when two instructors confirm a minute at once, only the one who is told OK is ever shown" {
+  with_server(() => {
+    expect ask("ivy", "SKIP 0:30") == "OK"
+    (ivys, jos) = race_instructors("REPORT 0:05 idle 400 700", "REPORT 0:05 idle 500 800")
+    expect [ivys, jos].sorted() == ["ERR confirmed the report for 0:05 has already arrived", "OK"]
+
+    levels = if ivys == "OK" { "battery=400 free=700" } else { "battery=500 free=800" }
+    expect updates("bo").filter(line => line.starts_with("AT"))
+      == ["AT 0:05 confirmed outcome=idle reported {levels}"]
+  })
+}
+
+test "a correction that races its report's arrival is either in time or refused" {
+  with_server(() => {
+    for line in ["SKIP 0:24", "REPORT 0:05 idle 400 700"] { expect ask("ivy", line) == "OK" }
+    (corrected, skipped) = race_instructors("REPORT 0:05 idle 500 800", "SKIP 0:25")
+    expect skipped == "OK"
+    expect corrected == "OK" or corrected.starts_with("ERR confirmed")
+
+    levels = if corrected == "OK" { "battery=500 free=800" } else { "battery=400 free=700" }
+    expect updates("bo").filter(line => line.starts_with("AT"))
+      == ["AT 0:05 confirmed outcome=idle reported {levels}"]
+  })
+}
+
+test "when two instructors skip at once, the clock ends at the later time" {
+  with_server(() => {
+    (nearer, further) = race_instructors("SKIP 0:10", "SKIP 0:30")
+    expect nearer == "OK" or nearer == "ERR past the clock is already at 0:30"
+    expect further == "OK" and mission_time() == "0:30"
+  })
+}
+
+test "whatever fails, a report is kept if it was acknowledged or shown" {
+  with_server(() => {
+    expect ask("ivy", "SKIP 0:25") == "OK"
+    _ = updates("bo")
+    (reply, shown) =
+      simulate(() => tasks.all(() => ask("ivy", "REPORT 0:05 idle 400 700"), () => updates("bo")))
+
+    rows = whole_timeline().filter(line => line.starts_with("AT"))
+    report = "AT 0:05 confirmed outcome=idle reported battery=400 free=700"
+    if rows == [report] {
+      expect not reply.starts_with("ERR unsaved")
+    } else {
+      expect rows.is_empty()
+      expect reply != "OK" and not shown.has(report)
+    }
   })
 }
