@@ -3,6 +3,7 @@ import ./protocol { Command }
 import ./refusal { Refusal }
 import ./team { Member, Role }
 import ./timeline { Timeline }
+import ./minutes { Minute }
 
 fn role_for(command: Command) -> Role {
   match command {
@@ -15,6 +16,16 @@ fn role_for(command: Command) -> Role {
 pub fn run(edit state: Timeline, member: Member, command: Command) -> Text {
   claim if member.role is :planner { timeline.differs_only_in_plan(state, old state) }
   claim if member.role is :instructor { identical(state.steps, old state.steps) }
+  claim if fails { identical(state, old state) }
+
+  // An accepted report is kept as it was given, and no other command files or changes one.
+  claim every minute: Minute {
+    if succeeds and command is :report(at, report) and at == minute {
+      state.filed_report(minute) == report
+    } else {
+      state.filed_report(minute) == (old state).filed_report(minute)
+    }
+  }
 
   if member.role != role_for(command) { fail Refusal.needs_role(role_for(command)) }
   match command {

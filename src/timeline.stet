@@ -53,6 +53,10 @@ pub Timeline is saved_state.Stored {
     )
     kept_reports = tx.keeps_rule("no report is early, or changes once it's in", reports_are_sound)
     proved require kept_reports
+
+    reports_remain = after.reports.all_changes(before.reports, (_, _, filed) => filed is not none)
+    kept_filed = tx.keeps_rule("no report is removed, even on its way", reports_remain)
+    proved require kept_filed
   }
 }
 
@@ -177,8 +181,23 @@ fn Timeline.adopt(edit self, take draft: Timeline) {
 
 // ## Reporting
 
+// This lets other modules' claims name a report that their code can't read.
+pub spec fn Timeline.filed_report(self, at: Minute) -> Report? { @reports.row(at) }
+
 // A report may be filed as soon as its minute has come, and corrected until it arrives.
 pub fn Timeline.file_report(edit self, at: Minute, report: Report) {
+  claim succeeds
+    == (at <= @now
+      and not (old self).has_heard_of(at)
+      and (report.outcome is :idle) == (@steps.row(at) is none)
+      and ((old @reports).size() < max_reports or (old @reports).row(at) is not none))
+  claim if succeeds {
+    @reports.row(at) == report and @reports.differs_only_at(old @reports, at)
+  }
+
+  claim identical(self, Timeline { ..old self, reports: @reports })
+  claim if fails { identical(self, old self) }
+
   if at > @now { fail Refusal.future(@now) }
   if @arrived_report(at) is not none { fail Refusal.confirmed(at) }
   if @steps.has(at) == (report.outcome is :idle) { fail Refusal.outcome(at, @steps.has(at)) }
@@ -190,13 +209,23 @@ pub fn Timeline.file_report(edit self, at: Minute, report: Report) {
 
 // A new delay would change which steps have been sent, so it's fixed once there can be any.
 pub fn Timeline.set_delay(edit self, delay: Delay) {
+  claim succeeds == (@now == 0 and @steps.size() == 0)
+  claim identical(self, if succeeds { Timeline { ..old self, delay } } else { old self })
+
   if @now > 0 or @steps.size() > 0 { fail Refusal.begun }
   @delay = delay
 }
 
-pub fn Timeline.set_speed(edit self, speed: Speed) { @speed = speed }
+pub fn Timeline.set_speed(edit self, speed: Speed) {
+  claim identical(self, Timeline { ..old self, speed })
+
+  @speed = speed
+}
 
 pub fn Timeline.skip_to(edit self, minute: Minute) {
+  claim succeeds == (minute >= old @now)
+  claim identical(self, if succeeds { Timeline { ..old self, now: minute } } else { old self })
+
   if minute < @now { fail Refusal.past(@now) }
   @now = minute
 }

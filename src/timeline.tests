@@ -193,3 +193,7 @@ test "the store refuses a report from the future, or a change to one that has ar
   expect not is_allowed(state => state.reports.remove(20))
   expect not is_allowed(state => state.reports.put(41, reading(:idle, 1, 1)))
 }
+
+test "the store refuses to lose a report that's on its way" {
+  expect not is_allowed(state => state.reports.remove(21))
+}
