@@ -18,13 +18,22 @@ pub fn run(edit state: Timeline, member: Member, command: Command) -> Text {
   claim if member.role is :instructor { identical(state.steps, old state.steps) }
   claim if fails { identical(state, old state) }
 
-  // An accepted report is kept as it was given, and no other command files or changes one.
-  claim every minute: Minute {
-    if succeeds and command is :report(at, report) and at == minute {
-      state.filed_report(minute) == report
-    } else {
-      state.filed_report(minute) == (old state).filed_report(minute)
+  claim if succeeds {
+    match command {
+      :add(at, action) => timeline.is_addition(old state, state, member.name, at, action)
+      :move(id, to) => timeline.is_move(old state, state, id, to)
+      :drop(id) => timeline.is_drop(old state, state, id)
+      :report(at, report) => state.filed_report(at) == report
+      :delay(delay) => state.delay == delay
+      :speed(speed) => state.speed == speed
+      :skip(to) => state.now == to
     }
+  }
+
+  // A report only changes if the command is for that minute.
+  claim every minute: Minute {
+    state.filed_report(minute) == (old state).filed_report(minute)
+      or (command is :report(at, _) and at == minute)
   }
 
   if member.role != role_for(command) { fail Refusal.needs_role(role_for(command)) }

@@ -121,6 +121,42 @@ pub spec fn differs_only_in_plan(a: Timeline, b: Timeline) -> Bool {
   identical(a, Timeline { ..b, steps: a.steps, next_id: a.next_id })
 }
 
+// `after` has this step at a minute that was free, and the other steps as they were.
+pub spec fn is_addition(
+  before: Timeline,
+  after: Timeline,
+  author: Name,
+  at: Minute,
+  action: Action,
+) -> Bool {
+  step = Step { id: before.next_id, author, action }
+  before.steps.row(at) is none and every minute: Minute {
+    after.steps.row(minute) == if minute == at { some(step) } else { before.steps.row(minute) }
+  }
+}
+
+// The step with this number has gone to a minute that no other had, and the rest are as they were.
+pub spec fn is_move(before: Timeline, after: Timeline, id: StepId, to: Minute) -> Bool {
+  any from: Minute {
+    before.steps.row(from)?.id == id
+      and (to == from or before.steps.row(to) is none)
+      and after.steps.row(to) == before.steps.row(from)
+      and (to == from or after.steps.row(from) is none)
+      and every minute: Minute {
+        minute == from or minute == to or after.steps.row(minute) == before.steps.row(minute)
+      }
+  }
+}
+
+// The step with this number is gone, and the rest are as they were.
+pub spec fn is_drop(before: Timeline, after: Timeline, id: StepId) -> Bool {
+  any at: Minute {
+    before.steps.row(at)?.id == id and after.steps.row(at) is none and every minute: Minute {
+      minute == at or after.steps.row(minute) == before.steps.row(minute)
+    }
+  }
+}
+
 fn Timeline.check_reachable(self, at: Minute) {
   if at <= @sent_through() { fail Refusal.too_late(@sent_through()) }
 }
@@ -128,6 +164,10 @@ fn Timeline.check_reachable(self, at: Minute) {
 pub fn Timeline.add_step(edit self, author: Name, at: Minute, action: Action) -> StepId {
   claim if succeeds {
     at > @now + @delay and @steps.row(at) == Step { id: result, author, action }
+  }
+
+  claim if succeeds {
+    is_addition(old self, self, author, at, action) and @next_id == result + 1
   }
 
   claim forecast.is_no_worse((old self).rows(), @rows())
@@ -147,6 +187,7 @@ pub fn Timeline.add_step(edit self, author: Name, at: Minute, action: Action) ->
 }
 
 pub fn Timeline.move_step(edit self, id: StepId, to: Minute) {
+  claim if succeeds { is_move(old self, self, id, to) }
   claim forecast.is_no_worse((old self).rows(), @rows())
   claim if forecast.is_safe((old self).rows()) { forecast.is_safe(@rows()) }
   claim if fails { identical(self, old self) }
@@ -164,12 +205,20 @@ pub fn Timeline.move_step(edit self, id: StepId, to: Minute) {
 
 // Steps only use battery and memory up, so dropping one can't make trouble.
 pub fn Timeline.drop_step(edit self, id: StepId) {
+  claim if succeeds { is_drop(old self, self, id) }
+  claim if fails { identical(self, old self) }
+
   (at, _) = @find_step(id)
   @check_reachable(at)
   @steps.remove(at)
 }
 
 fn Timeline.find_step(self, id: StepId) -> (Minute, Step) {
+  claim if succeeds { @steps.row(result.0) == result.1 and result.1.id == id }
+  claim if fails {
+    every at: Minute { @steps.row(at)?.id != id }
+  }
+
   @steps.all().to_list().first_where(((_, step)) => step.id == id) else fail Refusal.missing(id)
 }
 
