@@ -57,6 +57,34 @@ pub Timeline is saved_state.Stored {
     reports_remain = after.reports.all_changes(before.reports, (_, _, filed) => filed is not none)
     kept_filed = tx.keeps_rule("no report is removed, even on its way", reports_remain)
     proved require kept_filed
+
+    // These read the whole plan, so they're proved of every change but aren't tested as it runs.
+    if not tx.skips_proof {
+      proved require if before.has_unique_ids() { after.has_unique_ids() }
+      proved require reuses_no_id(before, after)
+    }
+  }
+}
+
+// No two steps have the same number, and none has a number that's yet to be given out.
+pub spec fn Timeline.has_unique_ids(self) -> Bool {
+  every at: Minute {
+    if @steps.row(at) is some(step) {
+      step.id < @next_id and every other: Minute {
+        if @steps.row(other)?.id == step.id { other == at }
+      }
+    }
+  }
+}
+
+pub proof fn new_timeline_has_unique_ids() { claim Timeline {}.has_unique_ids() }
+
+// Each step has a new number, or else was on the plan with the same number, author and action.
+spec fn reuses_no_id(before: Timeline, after: Timeline) -> Bool {
+  after.next_id >= before.next_id and every at: Minute {
+    if after.steps.row(at) is some(step) {
+      step.id >= before.next_id or any from: Minute { before.steps.row(from) == step }
+    }
   }
 }
 
@@ -173,6 +201,13 @@ pub fn Timeline.add_step(edit self, author: Name, at: Minute, action: Action) ->
   claim forecast.is_no_worse((old self).rows(), @rows())
   claim if forecast.is_safe((old self).rows()) { forecast.is_safe(@rows()) }
   claim if fails { identical(self, old self) }
+
+  // The new step is never in trouble itself, however bad the rest of the plan is.
+  claim if succeeds and (old self).has_unique_ids() {
+    every row in @rows() {
+      if row.at == at { not row.is_below_reserve() and not row.overflows() }
+    }
+  }
 
   @check_reachable(at)
   if @steps.has(at) { fail Refusal.taken(at) }
