@@ -1,4 +1,6 @@
 // The saved state of a rehearsal, and every way that it can change. Nothing here waits.
+part proofs/timeline
+
 import server/saved_state
 import server/store
 import ./craft { Action }
@@ -105,14 +107,49 @@ fn Timeline.arrived_report(self, at: Minute) -> Report? {
   if @arrival_of(at) <= @now { @reports.get(at) } else { none }
 }
 
+spec fn Timeline.is_busy(self, at: Minute) -> Bool {
+  @steps.row(at) is not none or @has_heard_of(at)
+}
+
+// Levels whose numbers can't overflow.
+spec data Budget { battery: Int, free_memory: Int }
+
+spec fn Budget.matches(self, levels: craft.Levels) -> Bool {
+  @battery == levels.battery and @free_memory == levels.free_memory
+}
+
+// The levels at the end of a minute, worked out a minute at a time. The numbers are README.md's,
+// and are written out so that a slip in the code's constants can't change them.
+spec fn Timeline.budget(self, at: Minute) -> Budget {
+  claim result.battery <= 1_000 and result.free_memory <= 2_000
+
+  if @has_heard_of(at) and @reports.row(at) is some(report) {
+    return Budget { battery: report.levels.battery, free_memory: report.levels.free_memory }
+  }
+
+  previous = if at == 0 { Budget { battery: 1_000, free_memory: 2_000 } } else { @budget(at - 1) }
+  battery = min(previous.battery + 2, 1_000)
+  free_memory = min(previous.free_memory + 5, 2_000)
+  step = @steps.row(at) else return Budget { battery, free_memory }
+  match step.action {
+    :turn(degrees) => Budget { battery: battery - (max(degrees, -degrees) + 2) / 3, free_memory }
+    :photo(frames) => Budget {
+      battery: battery - 2 * frames,
+      free_memory: free_memory - 20 * frames,
+    }
+    :sample => Budget { battery: battery - 250, free_memory: free_memory - 400 }
+  }
+}
+
 // The minutes that have a step or a report that has arrived, in order.
 fn Timeline.busy_minutes(self) -> List<Minute> {
   claim every i in 1..result.size { result[i - 1] < result[i] }
-  claim every at: Minute {
-    result.has(at) == (@steps.row(at) is not none or @has_heard_of(at))
-  }
+  claim every at: Minute { result.has(at) == @is_busy(at) }
 
   var busy = @steps.all().keys() + @reports.all().keys().filter(at => @arrival_of(at) <= @now)
+
+  // Sorting keeps the same members. Without this step the proof takes most of a minute.
+  prove every at: Minute { busy.has(at) == @is_busy(at) }
   busy.sort()
   busy.dedup()
   busy
@@ -121,9 +158,7 @@ fn Timeline.busy_minutes(self) -> List<Minute> {
 pub fn Timeline.rows(self) -> List<Row> {
   // There's one row for each minute that has a step or a report that has arrived, in order.
   claim every i in 1..result.size { result[i - 1].at < result[i].at }
-  claim every at: Minute {
-    result.any(row => row.at == at) == (@steps.row(at) is not none or @has_heard_of(at))
-  }
+  claim every at: Minute { result.any(row => row.at == at) == @is_busy(at) }
 
   claim every row in result { row.step == @steps.row(row.at) }
 
@@ -141,6 +176,21 @@ pub fn Timeline.rows(self) -> List<Row> {
   entries =
     @busy_minutes().map(at => Entry { at, step: @steps.get(at), report: @arrived_report(at) })
   forecast.predict(entries, @sent_through())
+}
+
+// The levels on every row, and those on the NOW line, are right for their minute.
+pub proof fn levels_match_budget(state: Timeline) {
+  claim every row in state.rows() { state.budget(row.at).matches(row.levels()) }
+  claim state.budget(state.now).matches(forecast.levels_now(state.rows(), state.now))
+
+  if state.rows() returns rows {
+    prove state.is_listed_by(rows)
+    prove every i in 0..rows.size { state.budget(rows[i].at).matches(rows[i].levels()) } by {
+      row_matches_budget(state, rows, i)
+    }
+
+    quiet_until_now(state, rows)
+  }
 }
 
 // ## Planning
