@@ -30,6 +30,8 @@ pub fn run(edit state: Timeline, member: Member, command: Command) -> Text {
     }
   }
 
+  claim if succeeds and member.role is :planner { timeline.makes_no_trouble(old state, state) }
+
   // A report only changes if the command is for that minute.
   claim every minute: Minute {
     state.filed_report(minute) == (old state).filed_report(minute)

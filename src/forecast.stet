@@ -115,19 +115,13 @@ pub spec fn is_safe(rows: [Row]) -> Bool {
 // Each step that's in trouble was in that trouble before, and at least as deeply.
 pub spec fn is_no_worse(before: [Row], after: [Row]) -> Bool {
   every row in after {
-    battery_is_no_worse = not row.is_below_reserve() or any was in before {
+    (not row.is_below_reserve() and not row.overflows()) or any was in before {
       was.step == row.step
-        and was.is_below_reserve()
-        and was.levels().battery <= row.levels().battery
+        and (not row.is_below_reserve()
+          or (was.is_below_reserve() and was.levels().battery <= row.levels().battery))
+        and (not row.overflows()
+          or (was.overflows() and was.levels().free_memory <= row.levels().free_memory))
     }
-
-    memory_is_no_worse = not row.overflows() or any was in before {
-      was.step == row.step
-        and was.overflows()
-        and was.levels().free_memory <= row.levels().free_memory
-    }
-
-    battery_is_no_worse and memory_is_no_worse
   }
 }
 

@@ -1,5 +1,5 @@
 // The saved state of a rehearsal, and every way that it can change. Nothing here waits.
-part proofs/timeline
+part budget, proofs/timeline
 
 import server/saved_state
 import server/store
@@ -31,7 +31,11 @@ pub type Timeline {
 pub Timeline is store.Tables { may edit }
 
 pub Timeline is saved_state.Stored {
-  fn add_to_change(_before: Timeline, edit after: Timeline, edit _tx: saved_state.Tx) {
+  fn add_to_change(before: Timeline, edit after: Timeline, edit _tx: saved_state.Tx) {
+    claim if makes_no_trouble(before, old after) { makes_no_trouble(before, after) } by {
+      fewer_steps_make_no_trouble(before, old after, after)
+    }
+
     after.revision += 1
   }
 
@@ -64,6 +68,7 @@ pub Timeline is saved_state.Stored {
     if not tx.skips_proof {
       proved require if before.has_unique_ids() { after.has_unique_ids() }
       proved require reuses_no_id(before, after)
+      proved require identical(after.steps, before.steps) or makes_no_trouble(before, after)
     }
   }
 }
@@ -109,36 +114,6 @@ fn Timeline.arrived_report(self, at: Minute) -> Report? {
 
 spec fn Timeline.is_busy(self, at: Minute) -> Bool {
   @steps.row(at) is not none or @has_heard_of(at)
-}
-
-// Levels whose numbers can't overflow.
-spec data Budget { battery: Int, free_memory: Int }
-
-spec fn Budget.matches(self, levels: craft.Levels) -> Bool {
-  @battery == levels.battery and @free_memory == levels.free_memory
-}
-
-// The levels at the end of a minute, worked out a minute at a time. The numbers are README.md's,
-// and are written out so that a slip in the code's constants can't change them.
-spec fn Timeline.budget(self, at: Minute) -> Budget {
-  claim result.battery <= 1_000 and result.free_memory <= 2_000
-
-  if @has_heard_of(at) and @reports.row(at) is some(report) {
-    return Budget { battery: report.levels.battery, free_memory: report.levels.free_memory }
-  }
-
-  previous = if at == 0 { Budget { battery: 1_000, free_memory: 2_000 } } else { @budget(at - 1) }
-  battery = min(previous.battery + 2, 1_000)
-  free_memory = min(previous.free_memory + 5, 2_000)
-  step = @steps.row(at) else return Budget { battery, free_memory }
-  match step.action {
-    :turn(degrees) => Budget { battery: battery - (max(degrees, -degrees) + 2) / 3, free_memory }
-    :photo(frames) => Budget {
-      battery: battery - 2 * frames,
-      free_memory: free_memory - 20 * frames,
-    }
-    :sample => Budget { battery: battery - 250, free_memory: free_memory - 400 }
-  }
 }
 
 // The minutes that have a step or a report that has arrived, in order.
@@ -291,6 +266,10 @@ pub fn Timeline.move_step(edit self, id: StepId, to: Minute) {
 // Steps only use battery and memory up, so dropping one can't make trouble.
 pub fn Timeline.drop_step(edit self, id: StepId) {
   claim if succeeds { is_drop(old self, self, id) }
+  claim makes_no_trouble(old self, self) by {
+    fewer_steps_make_no_trouble(old self, old self, self)
+  }
+
   claim if fails { identical(self, old self) }
 
   (at, _) = @find_step(id)
@@ -309,6 +288,9 @@ fn Timeline.find_step(self, id: StepId) -> (Minute, Step) {
 
 // Takes on an edited plan, unless it makes new trouble.
 fn Timeline.adopt(edit self, take draft: Timeline) {
+  claim if succeeds { makes_no_trouble(old self, self) }
+
+  proof forecasts_decide_trouble(self, draft)
   forecast.check_no_new_trouble(@rows(), draft.rows())
   self = draft
 }

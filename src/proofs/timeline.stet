@@ -76,3 +76,76 @@ proof fn quiet_until_now(state: Timeline, rows: [Row]) {
     starts_full(state, state.now)
   }
 }
+
+spec fn shows_trouble(rows: [Row], state: Timeline) -> Bool {
+  opaque
+  shows_all = every at: Minute {
+    state.is_safe_at(at) or any row in rows { row.at == at }
+  }
+
+  shows_all and every row in rows {
+    battery = if row.is_below_reserve() { 300 - row.levels().battery } else { 0 }
+    memory = if row.overflows() { -row.levels().free_memory } else { 0 }
+    row.step == state.steps.row(row.at)
+      and state.battery_shortfall(row.at) == battery
+      and state.memory_shortfall(row.at) == memory
+  }
+}
+
+proof fn rows_show_trouble(state: Timeline) {
+  claim shows_trouble(state.rows(), state)
+
+  levels_match_budget(state)
+}
+
+// Comparing two forecasts finds just the trouble that the budget does.
+proof fn rows_decide_trouble(before: Timeline, after: Timeline, old_rows: [Row], new_rows: [Row]) {
+  require shows_trouble(old_rows, before), shows_trouble(new_rows, after)
+
+  claim forecast.is_no_worse(old_rows, new_rows) == makes_no_trouble(before, after)
+}
+
+proof fn forecasts_decide_trouble(before: Timeline, after: Timeline) {
+  claim forecast.is_no_worse(before.rows(), after.rows()) == makes_no_trouble(before, after)
+
+  if before.rows() returns old_rows and after.rows() returns new_rows {
+    rows_show_trouble(before)
+    rows_show_trouble(after)
+    rows_decide_trouble(before, after, old_rows, new_rows)
+  }
+}
+
+// `after` has no step that `before` lacks, and the same reports have arrived.
+spec fn has_no_more_steps(after: Timeline, before: Timeline) -> Bool {
+  every at: Minute {
+    (after.steps.row(at) is none or after.steps.row(at) == before.steps.row(at))
+      and after.has_heard_of(at) == before.has_heard_of(at)
+      and if after.has_heard_of(at) { after.reports.row(at) == before.reports.row(at) }
+  }
+}
+
+proof fn fewer_steps_use_less(before: Timeline, after: Timeline, at: Minute) {
+  require has_no_more_steps(after, before)
+
+  claim after.budget(at).battery >= before.budget(at).battery
+  claim after.budget(at).free_memory >= before.budget(at).free_memory
+
+  if at > 0 { fewer_steps_use_less(before, after, at - 1) }
+}
+
+// If a plan makes no trouble, then nor does any part of it.
+proof fn fewer_steps_make_no_trouble(before: Timeline, plan: Timeline, after: Timeline) {
+  claim if (identical(plan, before) or makes_no_trouble(before, plan))
+      and has_no_more_steps(after, plan) {
+    makes_no_trouble(before, after)
+  }
+
+  if has_no_more_steps(after, plan) {
+    prove every at: Minute {
+      after.battery_shortfall(at) <= plan.battery_shortfall(at)
+        and after.memory_shortfall(at) <= plan.memory_shortfall(at)
+    } by {
+      fewer_steps_use_less(plan, after, at)
+    }
+  }
+}
