@@ -12,8 +12,23 @@ fn role_for(command: Command) -> Role {
   }
 }
 
+// What README.md allows this member to do.
+spec fn is_fair(state: Timeline, member: Member, command: Command) -> Bool {
+  match (member.role, command) {
+    (:planner, :add(at, action)) => state.can_add(member.name, at, action)
+    (:planner, :move(id, to)) => state.can_move(id, to)
+    (:planner, :drop(id)) => state.can_drop(id)
+    (:instructor, :report(at, report)) => state.can_report(at, report)
+    (:instructor, :delay(_)) => state.now == 0 and state.steps.size() == 0
+    (:instructor, :speed(_)) => true
+    (:instructor, :skip(to)) => to >= state.now
+    else => false
+  }
+}
+
 // Returns the reply.
 pub fn run(edit state: Timeline, member: Member, command: Command) -> Text {
+  claim if (old state).has_unique_ids() { succeeds == is_fair(old state, member, command) }
   claim if member.role is :planner { timeline.differs_only_in_plan(state, old state) }
   claim if member.role is :instructor { identical(state.steps, old state.steps) }
   claim if fails { identical(state, old state) }

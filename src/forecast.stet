@@ -141,10 +141,19 @@ pub fn Row.shortfall(self) -> Shortfall {
   }
 }
 
+pub spec fn repeats_no_step(rows: [Row]) -> Bool {
+  every i, row in rows {
+    every j, other in rows {
+      if row.step is not none and row.step == other.step { i == j }
+    }
+  }
+}
+
 // Refuses an edit that leaves any step shorter than it was. A new step may not be short at all.
 pub fn check_no_new_trouble(before: [Row], after: [Row]) {
   claim if succeeds { is_no_worse(before, after) }
   claim if is_safe(before) or is_safe(after) { succeeds == is_safe(after) }
+  claim if repeats_no_step(before) and is_no_worse(before, after) { succeeds }
 
   for row in after {
     shortfall = row.shortfall()

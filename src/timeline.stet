@@ -210,11 +210,34 @@ pub spec fn is_drop(before: Timeline, after: Timeline, id: StepId) -> Bool {
   }
 }
 
+// The plan differs only at minutes that a command can reach, and makes no trouble.
+spec fn Timeline.allows(self, plan: Timeline) -> Bool {
+  is_in_time = every at: Minute { at - @now > @delay or plan.steps.row(at) == @steps.row(at) }
+  differs_only_in_plan(plan, self) and is_in_time and makes_no_trouble(self, plan)
+}
+
+pub spec fn Timeline.can_add(self, author: Name, at: Minute, action: Action) -> Bool {
+  opaque
+  @steps.size() < 2_000 and any plan: Timeline {
+    is_addition(self, plan, author, at, action) and @allows(plan)
+  }
+}
+
+pub spec fn Timeline.can_move(self, id: StepId, to: Minute) -> Bool {
+  opaque
+  to - @now > @delay and any plan: Timeline { is_move(self, plan, id, to) and @allows(plan) }
+}
+
+pub spec fn Timeline.can_drop(self, id: StepId) -> Bool {
+  any at: Minute { @steps.row(at)?.id == id and at - @now > @delay }
+}
+
 fn Timeline.check_reachable(self, at: Minute) {
   if at <= @sent_through() { fail Refusal.too_late(@sent_through()) }
 }
 
 pub fn Timeline.add_step(edit self, author: Name, at: Minute, action: Action) -> StepId {
+  claim if (old self).has_unique_ids() { succeeds == (old self).can_add(author, at, action) }
   claim if succeeds {
     at > @now + @delay and @steps.row(at) == Step { id: result, author, action }
   }
@@ -247,6 +270,7 @@ pub fn Timeline.add_step(edit self, author: Name, at: Minute, action: Action) ->
 }
 
 pub fn Timeline.move_step(edit self, id: StepId, to: Minute) {
+  claim if (old self).has_unique_ids() { succeeds == (old self).can_move(id, to) }
   claim if succeeds { is_move(old self, self, id, to) }
   claim forecast.is_no_worse((old self).rows(), @rows())
   claim if forecast.is_safe((old self).rows()) { forecast.is_safe(@rows()) }
@@ -265,6 +289,7 @@ pub fn Timeline.move_step(edit self, id: StepId, to: Minute) {
 
 // Steps only use battery and memory up, so dropping one can't make trouble.
 pub fn Timeline.drop_step(edit self, id: StepId) {
+  claim if (old self).has_unique_ids() { succeeds == (old self).can_drop(id) }
   claim if succeeds { is_drop(old self, self, id) }
   claim makes_no_trouble(old self, self) by {
     fewer_steps_make_no_trouble(old self, old self, self)
@@ -290,7 +315,17 @@ fn Timeline.find_step(self, id: StepId) -> (Minute, Step) {
 fn Timeline.adopt(edit self, take draft: Timeline) {
   claim if succeeds { makes_no_trouble(old self, self) }
 
+  // It only refuses if no plan with the draft's steps would do.
+  claim every plan: Timeline {
+    if fails and (old self).has_unique_ids() and has_no_more_steps(draft, plan) {
+      not makes_no_trouble(old self, plan)
+    }
+  } by {
+    fewer_steps_make_no_trouble(old self, plan, draft)
+  }
+
   proof forecasts_decide_trouble(self, draft)
+  proof rows_repeat_no_step(self)
   forecast.check_no_new_trouble(@rows(), draft.rows())
   self = draft
 }
@@ -300,13 +335,16 @@ fn Timeline.adopt(edit self, take draft: Timeline) {
 // This lets other modules' claims name a report that their code can't read.
 pub spec fn Timeline.filed_report(self, at: Minute) -> Report? { @reports.row(at) }
 
+pub spec fn Timeline.can_report(self, at: Minute, report: Report) -> Bool {
+  at <= @now
+    and not @has_heard_of(at)
+    and (report.outcome is :idle) == (@steps.row(at) is none)
+    and (@reports.size() < 4_000 or @reports.row(at) is not none)
+}
+
 // A report may be filed as soon as its minute has come, and corrected until it arrives.
 pub fn Timeline.file_report(edit self, at: Minute, report: Report) {
-  claim succeeds
-    == (at <= @now
-      and not (old self).has_heard_of(at)
-      and (report.outcome is :idle) == (@steps.row(at) is none)
-      and ((old @reports).size() < max_reports or (old @reports).row(at) is not none))
+  claim succeeds == (old self).can_report(at, report)
   claim if succeeds {
     @reports.row(at) == report and @reports.differs_only_at(old @reports, at)
   }

@@ -149,3 +149,9 @@ proof fn fewer_steps_make_no_trouble(before: Timeline, plan: Timeline, after: Ti
     }
   }
 }
+
+proof fn rows_repeat_no_step(state: Timeline) {
+  claim if state.has_unique_ids() { forecast.repeats_no_step(state.rows()) }
+
+  if state.rows() returns rows { prove state.is_listed_by(rows) }
+}
