@@ -475,3 +475,30 @@ test "whatever fails, a report is kept if it was acknowledged or shown" {
     }
   })
 }
+
+test "a planner is sent the same bytes, whatever report is on its way" {
+  with_server(() => {
+    for line in ["ADD 0:30 sample", "ADD 1:20 sample"] { _ = ask("ann", line) }
+    expect ask("ivy", "SKIP 0:49") == "OK"
+    _ = updates("bo")
+    report = each("", "0:30 failed 0 0", "0:30 done 1000 2000", "0:49 idle 300 0")
+    if not report.is_empty() { expect ask("ivy", "REPORT {report}") == "OK" }
+
+    lines = "ADD 1:21 photo 100\nADD 1:21 sample\nADD 1:22 sample\nMOVE 3 1:20\nDROP 1\nDROP 3\n"
+      + "REPORT 0:30 done 1 1\n"
+    summary = "NOW 0:49 speed=0 delay=0:20 sent-through=1:09 predicted battery=788 free=1695"
+    expect exchange("bo", lines) == [
+      "ERR memory the step at 1:21 would overflow the memory by 545 MB",
+      "OK 3",
+      "AT 1:21 editable step=3 by=bo action=sample predicted battery=352 free=1055",
+      summary,
+      "ERR battery the step at 1:22 would end 196 Wh below the reserve",
+      "ERR taken there is already a step at 1:20",
+      "ERR too-late commands have already left for every minute through 1:09",
+      "OK",
+      "GONE 1:21",
+      summary,
+      "ERR forbidden that command is for instructors",
+    ]
+  })
+}

@@ -5,10 +5,15 @@ import ./forecast { Row, Shortfall, Step }
 import ./minutes { Minute }
 import ./timeline { Timeline }
 
+// All that a console is shown of a timeline.
+data View { rows: Map<Minute, Row> = Map(), summary: Text = "" }
+
 // What a console has been told so far.
-pub type Mirror { revision: Int? = none, rows: Map<Minute, Row> = Map(), summary: Text = "" }
+pub type Mirror { revision: Int? = none, view: View = View {} }
 
 pub fn Mirror.new() -> Mirror { Mirror {} }
+
+pub spec fn Mirror.shows_the_same_as(self, other: Mirror) -> Bool { identical(@view, other.view) }
 
 pub fn Mirror.is_behind(self, state: Timeline) -> Bool { @revision != state.revision }
 
@@ -16,20 +21,32 @@ pub fn Mirror.is_behind(self, state: Timeline) -> Bool { @revision != state.revi
 pub fn Mirror.catch_up(edit self, state: Timeline) -> Text {
   if not @is_behind(state) { return "" }
 
-  in_order = state.rows()
-  rows = Map.of(in_order, row => (row.at, row))
+  view = view_of(state)
+  update = update_between(@view, view)
+  self = Mirror { revision: state.revision, view }
+  update
+}
+
+fn view_of(state: Timeline) -> View {
+  rows = state.rows()
+  View { rows: by_minute(rows), summary: summary_line(state, rows) }
+}
+
+fn by_minute(rows: [Row]) -> Map<Minute, Row> { Map.of(rows, row => (row.at, row)) }
+
+fn update_between(shown: View, latest: View) -> Text {
+  claim if identical(shown, latest) { result.is_empty() }
+
   var update = ""
-  for at, _ in @rows {
-    if not rows.has(at) { update.add("GONE {minutes.format(at)}\n") }
+  for at, _ in shown.rows {
+    if not latest.rows.has(at) { update.add("GONE {minutes.format(at)}\n") }
   }
 
-  for at, row in rows {
-    if @rows.get(at) != row { update.add("{row_line(row)}\n") }
+  for at, row in latest.rows {
+    if shown.rows.get(at) != row { update.add("{row_line(row)}\n") }
   }
 
-  summary = summary_line(state, in_order)
-  if not update.is_empty() or summary != @summary { update.add("{summary}\n") }
-  self = Mirror { revision: state.revision, rows, summary }
+  if not update.is_empty() or latest.summary != shown.summary { update.add("{latest.summary}\n") }
   update
 }
 

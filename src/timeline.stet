@@ -168,6 +168,22 @@ pub proof fn levels_match_budget(state: Timeline) {
   }
 }
 
+// They differ only in the reports that are on their way, and in how many changes have been saved.
+pub spec fn look_the_same(a: Timeline, b: Timeline) -> Bool {
+  identical(a, Timeline { ..b, reports: a.reports, revision: a.revision }) and every at: Minute {
+    a.now - at < a.delay or a.reports.row(at) == b.reports.row(at)
+  }
+}
+
+pub proof fn same_rows(a: Timeline, b: Timeline) {
+  claim if look_the_same(a, b) { identical(a.rows(), b.rows()) }
+
+  if look_the_same(a, b) and a.busy_minutes() returns first and b.busy_minutes() returns second {
+    prove every at: Minute { first.has(at) == second.has(at) }
+    same_members_sorted(first, second, (x, y) => x < y)
+  }
+}
+
 // ## Planning
 
 pub spec fn differs_only_in_plan(a: Timeline, b: Timeline) -> Bool {
@@ -350,6 +366,7 @@ pub fn Timeline.file_report(edit self, at: Minute, report: Report) {
   }
 
   claim identical(self, Timeline { ..old self, reports: @reports })
+  claim if @now - at < @delay { look_the_same(old self, self) }
   claim if fails { identical(self, old self) }
 
   if at > @now { fail Refusal.future(@now) }
