@@ -13,6 +13,9 @@ import ./team { Team }
 import ./ticker
 import ./timeline { database }
 
+// The timeline only changes by a member's command, or by a tick of the clock.
+claim never uses saved_state.Database.change except [talk.reply_to, ticker.pass]
+
 data Options {
   listen: net.Address,     // where consoles connect
   instructor: List<Text>,  // who in TOKENS is an instructor
