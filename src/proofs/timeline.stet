@@ -73,7 +73,7 @@ proof fn quiet_until_now(state: Timeline, rows: [Row]) {
     row_matches_budget(state, rows, i)
     quiet_minutes_add_up(state, rows[i].at, state.now)
   } else {
-    starts_full(state, state.now)
+    starts_full(state, state.now)  // Nothing has happened yet.
   }
 }
 
@@ -110,7 +110,7 @@ proof fn forecasts_decide_trouble(before: Timeline, after: Timeline) {
 
   if before.rows() returns old_rows and after.rows() returns new_rows {
     rows_show_trouble(before)
-    rows_show_trouble(after)
+    rows_show_trouble(after)  // The next lemma needs this of both forecasts.
     rows_decide_trouble(before, after, old_rows, new_rows)
   }
 }
