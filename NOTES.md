@@ -24,10 +24,12 @@ SPEC.md is a short brief, so these were decided here.
    step that is in trouble marked.
 6. Only planners change the plan, and only instructors report or move the clock.
 7. Nothing that the server has acknowledged or shown is lost in a crash.
+8. A step keeps its author's name and its number, and a number is never used again.
+9. A command that breaks none of the rules is accepted, and does just what it says. A report is
+   kept as it was given, unless an instructor replaces it before it arrives.
 
 ## Other rules
-- Any planner may move or drop any step. It keeps its author's name and its number, and a number is
-  never used again.
+- Any planner may move or drop any step.
 - A step in trouble may be moved to a minute where it's still in trouble, but no deeper.
 - Predictions assume that every step runs in full, even one in trouble, so a level may be negative.
 - A turn stores nothing, so it's never in trouble for memory.

@@ -90,20 +90,52 @@ A console is sent the whole timeline when it signs in, and then whatever changes
 
 ## What's proved
 
+These hold for every change that's saved, including those of any command that's added later:
+
 - No change adds, moves or drops a step at a minute that a command can't reach. The clock never goes
   back, and the delay can't change under a step, so a sent step stays sent.
-- No report is filed before its minute, or changed once it has arrived.
+- No report is filed before its minute, changed once it has arrived, or ever removed.
+- No change to the plan leaves a step below the reserve or over the memory, unless that step was
+  already at least as short. For `ADD` and `MOVE`, this holds because the edited plan is checked on
+  every call. A `DROP` is proved to need no check.
+- No two steps share a number, no number is used again, and a step keeps its author and its action.
+
+These hold for today's commands:
+
+- A command is accepted exactly when it's fair. For an edit, that means that it's from a planner, is
+  in time, finds its step or a free minute, fits in the timeline, and makes no new trouble. A new
+  step is never in trouble itself, even in a plan that is.
+- An accepted command does what it says: an edit leaves the other steps alone, and a report is kept
+  as it was given. A refused command changes nothing.
+- A planner's command changes only the plan, and an instructor's never changes the steps. A tick of
+  the clock changes neither steps nor reports, and never moves a clock that's held.
+
+These hold for what consoles are shown:
+
 - The timeline has a row for each step and each report that has arrived, and no others. A row is
   confirmed exactly when its report has arrived, and then holds just what was reported. The others
   are editable exactly when a command can reach them.
-- Each prediction is the row above, plus what has been recovered since, less what the step uses. So
-  it doesn't depend on a report that's still on its way. The costs themselves are only tested.
-- Adding or moving a step leaves none below the reserve or over the memory, unless that step was
-  already at least as short. This holds because the edited plan is checked on every call.
-- A planner's command changes only the steps, and an instructor's never changes them.
+- The levels that are worked out for each row, and for the current minute, are what you get by
+  applying the numbers under "The spacecraft" a minute at a time, from the last report that has
+  arrived for that minute or an earlier one.
+- A report on its way makes no difference to a planner's reply, whether that's `OK` or a refusal, or
+  to any `AT`, `GONE` or `NOW` line. Filing one makes no update at all.
 
-The rest is only tested: that fair commands are accepted and do what they say, that dropping a step
-makes no trouble, step numbers, sign-in, the running clock, the text of the lines (including the
-`NOW` line's numbers), that consoles stay in step, and that nothing acknowledged or shown is lost in
-a crash. The tests compare random rehearsals with an independent model, simulate races and disk
-faults, and run the built server with a full timeline and 100 consoles.
+### Where the proofs stop
+
+- They begin with a parsed command from a signed-in member, and end with the reply or the update
+  that's to be sent. They cover calls that return, and don't rule out a panic.
+- They take the store's word for its tables, and assume that only this server has written the data
+  folder. The store also checks the first two rules above as it saves each change.
+- They say nothing of timing. Saving a report takes a moment, so a planner who times replies might
+  tell that something was saved.
+
+### What's only tested
+
+Parsing, sign-in and the roles that it gives, a connection's time limits, the pace of the running
+clock, the text of the lines (including the `trouble=` marks and the `NOW` line's counts), that
+consoles stay in step, and that nothing acknowledged or shown is lost in a crash.
+
+The tests compare random rehearsals with an independent model, with delays of up to 90 minutes, two
+planners, two instructors, a running clock and commands from the wrong role. They also simulate
+races and disk faults, and run the built server with a full timeline and 100 consoles.
