@@ -47,6 +47,11 @@ pub fn run(edit state: Timeline, member: Member, command: Command) -> Text {
 
   claim if succeeds and member.role is :planner { timeline.makes_no_trouble(old state, state) }
 
+  // Filing a report that has yet to arrive changes nothing that a planner can see.
+  claim if command is :report(at, _) and (old state).now - at < (old state).delay {
+    timeline.look_the_same(old state, state)
+  }
+
   // A report only changes if the command is for that minute.
   claim every minute: Minute {
     state.filed_report(minute) == (old state).filed_report(minute)
