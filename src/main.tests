@@ -419,6 +419,32 @@ test "the clock keeps its speed, though each save takes part of a second" {
   })
 }
 
+test "a new speed doesn't apply to the time before it was set" {
+  with_server(() => {
+    expect ask("ann", "ADD 1:00 sample") == "OK 1"
+    wait(100ms * each(0..10))
+
+    // The clock runs for a fifth of a second, which is worth 12 minutes.
+    expect ask("ivy", "SPEED 3600") == "OK"
+    wait(100ms)
+    expect ask("ivy", "SPEED 0") == "OK"
+    expect ask("ann", "DROP 1") == "OK"
+  })
+}
+
+test "the minute that the clock is skipped to lasts a whole minute" {
+  with_server(() => {
+    expect ask("ann", "ADD 1:21 sample") == "OK 1"
+    expect ask("ivy", "SPEED 1") == "OK"
+    wait(57s)
+    for line in ["SPEED {each(0, 1)}", "SKIP 1:00", "SPEED 1"] { expect ask("ivy", line) == "OK" }
+    wait(59s)
+    expect ask("ann", "MOVE 1 1:21") == "OK"
+    wait(2s)
+    expect ask("ann", "DROP 1").starts_with("ERR too-late")
+  })
+}
+
 // Returns Ivy's reply and Jo's.
 fn race_instructors(ivys_line: Str, jos_line: Str) -> (Text, Text) {
   expect ask("jo", "LOGIN jo-0123456789abcdef") == "OK jo instructor"
