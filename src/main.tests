@@ -1,10 +1,12 @@
 // These tests run the real main on a simulated network, disk and clock.
+import random
 import sim
 import tasks
 import server/scenarios {
   close, kill, move_clock, power_loss, send_sigterm, set_disk_fault, start, wait, write_bytes,
   write_bytes_until,
 }
+import ./minutes
 
 with scenarios
 
@@ -442,6 +444,55 @@ test "the minute that the clock is skipped to lasts a whole minute" {
     expect ask("ann", "MOVE 1 1:21") == "OK"
     wait(2s)
     expect ask("ann", "DROP 1").starts_with("ERR too-late")
+  })
+}
+
+// A perfect clock, which is given the same settings as the server's.
+data Stopwatch {
+  read_at: MonotonicTime,
+  time: Duration = 0s,
+  speed: Int = 0,
+  allowed_loss: Duration = 0s,  // The server may lose a real second at each change of speed.
+}
+
+fn Stopwatch.catch_up(edit self) {
+  @time += (Clock.monotonic() - @read_at) * @speed
+  @read_at = Clock.monotonic()
+}
+
+fn Stopwatch.try_something(edit self, edit rng: random.Rng) {
+  @catch_up()
+  match rng.below(6) {
+    0 | 1 => {
+      @allowed_loss += 1s * @speed
+      @speed = [0, 1, 1 + rng.below(120), 1 + rng.below(3_600)][rng.below(4)]
+      expect ask("ivy", "SPEED {@speed}") == "OK"
+    }
+    2 => {
+      to = @time.seconds() / 60 + 1 + rng.below(90)
+      @time = 1m * to
+      @allowed_loss = 0s
+      expect ask("ivy", "SKIP {to / 60}:{(to % 60).zero_pad(2)}") == "OK"
+    }
+    3 => wait(1ms * rng.below(70_000))
+    else => wait(1ms * rng.below(2_000))
+  }
+}
+
+test "however the clock is set, it's never ahead of a perfect one, and keeps up" (seed: u64) {
+  with_server(() => {
+    var rng = random.new(seed), perfect = Stopwatch { read_at: Clock.monotonic() }
+    for _ in 0..20 {
+      perfect.try_something(edit rng)
+      perfect.catch_up()
+      shown = 1m * (minutes.parse(mission_time()) else panic("that isn't a time"))
+
+      // It shows whole minutes, and moves once a second.
+      expect shown + 1m + 1s * perfect.speed > perfect.time - perfect.allowed_loss
+
+      perfect.catch_up()  // Reading the server's clock took a moment.
+      expect shown <= perfect.time
+    }
   })
 }
 
