@@ -38,7 +38,10 @@ SPEC.md is a short brief, so these were decided here.
 - Reports may be filed in any order. One for an earlier minute never overrides a later one.
 - Mission time stands still while the server is down or can't save, and then goes on at the same
   speed. It falls behind while a save takes over a second, and doesn't catch up. The machine's date
-  doesn't affect it. The clock is held when it reaches 9999:59.
+  doesn't affect it. It stops at 9999:59, where its next move sets the speed to 0.
+- The clock moves once a real second, and is never ahead of the speed that was set. A change of speed
+  drops the part of a real second that had gone, and keeps the part of a mission minute. A `SKIP` to
+  a later minute, or a restart, begins its minute afresh.
 - A rehearsal holds 2,000 steps, sent ones included, and 4,000 reports. A line may have 512 bytes.
 - A name is 1 to 32 ASCII letters, digits, `-` or `_`. The server exits with 2 if one isn't, or if no
   instructor is named, or one who has no token.

@@ -230,7 +230,7 @@ fn rehearse(seed: u64, delay: timeline.Delay, length: Int) -> Set<Text> {
     before = copy state
     if rng.below(5) == 0 {  // A second goes by.
       model.now += model.speed / 60
-      state.pass(state.speed / 60, state.speed)
+      _ = state.pass(state.speed / 60, state.clock())
     } else {
       member = draw_member(edit rng)
       (line, expected) = model.try_something(member, edit rng)

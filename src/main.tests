@@ -392,6 +392,24 @@ test "however SPEED 0 races a tick, the clock stays where consoles first see it 
   })
 }
 
+test "however a SKIP races a tick, the clock goes on from there a second later" {
+  with_server(() => {
+    expect ask("ivy", "SPEED 3600") == "OK"
+    set_disk_fault(:slow(1s))
+    simulate(only: [], () => {
+      wait(Duration.from_ms(Sim.below(3_000)))
+      expect ask("ivy", "SKIP 100:00") == "OK"
+    })
+
+    // The tick takes a second to save, so one that was counted too soon would show by then.
+    wait(1.5s)
+    expect mission_time() == "100:00"
+    set_disk_fault(:ok)
+    wait(5s)
+    expect mission_time() != "100:00"
+  })
+}
+
 test "the ticks that a slow disk held up aren't made up later, at another speed" {
   with_server(() => {
     expect ask("ann", "ADD 12:00 sample") == "OK 1"

@@ -376,6 +376,10 @@ pub fn Timeline.file_report(edit self, at: Minute, report: Report) {
 
 // ## The clock
 
+pub data MissionClock { now: Minute, speed: Speed }
+
+pub fn Timeline.clock(self) -> MissionClock { MissionClock { now: @now, speed: @speed } }
+
 // A new delay would change which steps have been sent, so it's fixed once there can be any.
 pub fn Timeline.set_delay(edit self, delay: Delay) {
   claim succeeds == (@now == 0 and @steps.size() == 0)
@@ -399,17 +403,19 @@ pub fn Timeline.skip_to(edit self, minute: Minute) {
   @now = minute
 }
 
-// Adds minutes that went by at `speed`, unless an instructor has since held the clock or changed
-// its speed. The clock is held when it reaches the last minute.
-pub fn Timeline.pass(edit self, elapsed: Size, speed: Speed) {
-  claim if old @speed == 0 { identical(self, old self) }
-  claim if old @speed == speed and speed > 0 {
-    @now == min(old @now + elapsed, minutes.last_minute)
+// Adds minutes that were counted from `from`, and returns the new clock. They don't count if an
+// instructor has set the clock since. It's held when it reaches the last minute.
+pub fn Timeline.pass(edit self, elapsed: Size, from: MissionClock) -> MissionClock? {
+  claim if from.speed > 0 and old @now == from.now and old @speed == from.speed {
+    now = min(from.now + elapsed, minutes.last_minute)
+    speed = if now == minutes.last_minute { 0 } else { from.speed }
+    identical(self, Timeline { ..old self, now, speed }) and result == MissionClock { now, speed }
+  } else {
+    identical(self, old self) and result is none
   }
 
-  claim identical(self, Timeline { ..old self, now: @now, speed: @speed })
-
-  if @speed == 0 or @speed != speed { return }
+  if @speed == 0 or @clock() != from { return none }
   @now = min(@now + elapsed, minutes.last_minute)
   if @now == minutes.last_minute { @speed = 0 }
+  @clock()
 }
