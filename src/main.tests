@@ -327,6 +327,21 @@ test "a console that stops reading holds nobody up" {
   })
 }
 
+test "a console that pastes many commands is kept as up to date as one that watches" {
+  with_server(() => {
+    _ = updates("bo")
+    set_disk_fault(:slow(1s))
+    pasted = List.filled_by(30, i => "ADD {i + 1}:00 turn 5\n").join("")
+    received = write_bytes_until("ann", pasted, 10.5s, _ => false).bytes().utf8_lossy().lines()
+    watched = write_bytes("bo", "", 1ms).bytes().utf8_lossy().lines()
+
+    saved = watched.count(line => line.starts_with("AT"))
+    expect 0 < saved < 30
+    expect received.filter(line => not line.starts_with("OK")) == watched
+    expect received.count(line => line.starts_with("OK")) == saved
+  })
+}
+
 test "a connection has 60 seconds to sign in, however it spends them" {
   with_server(() => {
     // It types the start of its line after this long, and the rest just before or after the limit.
