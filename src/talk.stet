@@ -30,6 +30,7 @@ pub fn handle_connection(edit connection: listener.Connection, members: Team) {
   loop {
     update = mirror.catch_up(database.state())
     connection.send(update)
+    connection.flush()  // If more commands are queued, output would otherwise wait for their saves.
     news = database.watch(state => mirror.is_behind(state)) catch e {
       Log.line("can't watch the timeline: {e}")
       fail listener.EndReason.aborted
