@@ -105,8 +105,9 @@ These hold for today's commands:
 - A command is accepted exactly when it's fair. For an edit, that means that it's from a planner, is
   in time, finds its step or a free minute, fits in the timeline, and makes no new trouble. A new
   step is never in trouble itself, even in a plan that is.
-- An accepted command does what it says: an edit leaves the other steps alone, and a report is kept
-  as it was given. A refused command changes nothing.
+- An accepted command does what it says: an edit leaves the other steps alone, `ADD` replies with its
+  step's number, and a report is kept as it was given. The time, the speed and the delay are each
+  changed by no command but their own. A refused command changes nothing.
 - A planner's command changes only the plan, and an instructor's never changes the steps. A tick of
   the clock changes neither steps nor reports, and never moves a clock that's held.
 

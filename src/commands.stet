@@ -45,6 +45,16 @@ pub fn run(edit state: Timeline, member: Member, command: Command) -> Text {
     }
   }
 
+  // Each of the clock's settings is changed only by its own command.
+  claim command is :skip(_) or state.now == (old state).now
+  claim command is :speed(_) or state.speed == (old state).speed
+  claim command is :delay(_) or state.delay == (old state).delay
+
+  // The number in the reply is the one that the new step has.
+  claim if succeeds and command is :add(at, _) {
+    state.steps.row(at) is some(step) and result == "OK {step.id}"
+  }
+
   claim if succeeds and member.role is :planner { timeline.makes_no_trouble(old state, state) }
 
   // Filing a report that has yet to arrive changes nothing that a planner can see.
