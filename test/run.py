@@ -5,6 +5,7 @@ The test runner sets PROGRAM and PORT.
 """
 import contextlib
 import os
+import resource
 import socket
 import subprocess
 import time
@@ -20,8 +21,8 @@ def environment(tokens):
 
 
 @contextlib.contextmanager
-def running_server():
-    server = subprocess.Popen(COMMAND, env=environment(TOKENS), stdout=subprocess.PIPE)
+def running_server(**options):
+    server = subprocess.Popen(COMMAND, env=environment(TOKENS), stdout=subprocess.PIPE, **options)
     try:
         assert server.stdout.readline().startswith(b"listening")
         yield server
@@ -79,6 +80,19 @@ def check_bad_settings():
         assert result.returncode == 2, result
 
 
+def check_full_server():
+    """With few files to spare, a newcomer is turned away and those who are in can go on."""
+    with running_server(preexec_fn=lambda: resource.setrlimit(resource.RLIMIT_NOFILE, (64, 64))):
+        ann, others = Console("ann"), []
+        while True:
+            others.append(socket.create_connection(("127.0.0.1", PORT), timeout=60))
+            others[-1].sendall(f"LOGIN {TOKENS['ann']}\n".encode())
+            if (reply := others[-1].makefile().readline()) != "OK ann planner\n":
+                break
+        assert reply == "BYE the server is full\n", reply
+        ann.command("DROP 1", "ERR missing")
+
+
 def fill_timeline():
     """Adds turns that use just what the sun gives, so each prediction depends on all before it."""
     ann, ivy = Console("ann"), Console("ivy")
@@ -94,6 +108,7 @@ def fill_timeline():
 
 
 check_bad_settings()
+check_full_server()
 with running_server() as server:
     with timed("filling the timeline"):
         fill_timeline()
