@@ -62,12 +62,13 @@ fn find_reply(received: [u8]) -> Text? {
   "{reply}"
 }
 
-// Everything that a console which signs in now is shown.
+// The first update that a console which signs in now is sent.
 fn whole_timeline() -> List<Text> {
   lines = exchange("newcomer", "LOGIN bo-0123456789abcdef\n")
   close("newcomer")
   expect lines.first() == "OK bo planner"
-  copy lines[1..]
+  end = lines.find_where(line => line.starts_with("NOW")) else panic("there's no NOW line")
+  copy lines[1..end + 1]
 }
 
 fn mission_time() -> Text {
@@ -293,11 +294,14 @@ test "while the disk is full, nothing unsaved is shown and the clock stands stil
   })
 }
 
-test "whatever fails, a move is whole or not at all, and is kept if it was acknowledged or shown" {
+fn check_move_under_faults(replay: Str = "") {
   with_server(() => {
     expect ask("ann", "ADD 1:00 sample") == "OK 1"
     _ = updates("bo")
-    (reply, shown) = simulate(() => tasks.all(() => ask("ann", "MOVE 1 2:00"), () => updates("bo")))
+    (reply, shown) = simulate(
+      replay: replay,
+      () => tasks.all(() => ask("ann", "MOVE 1 2:00"), () => updates("bo")),
+    )
 
     rows = whole_timeline().filter(line => line.starts_with("AT"))
     step = "editable step=1 by=ann action=sample predicted battery=750 free=1600"
@@ -308,6 +312,18 @@ test "whatever fails, a move is whole or not at all, and is kept if it was ackno
       expect reply != "OK" and not shown.has("GONE 1:00")
     }
   })
+}
+
+test "whatever fails, a move is whole or not at all, and is kept if it was acknowledged or shown" {
+  check_move_under_faults()
+}
+
+test "a move is whole for a console that signs in while it's being saved" {
+  // The disk is slow, and every connection is reset during the save.
+  check_move_under_faults(
+    "random_fault(step, 1), random_fault(step, 2), random_fault(step, 7), order(3459917472),"
+      + " dice(59673)"
+  )
 }
 
 test "a console that stops reading holds nobody up" {
@@ -480,12 +496,16 @@ test "the minute that the clock is skipped to lasts a whole minute" {
   })
 }
 
+// The simulated network and disk take about half of this to carry out a command.
+const latency = 20ms
+
 // A perfect clock, which is given the same settings as the server's.
 data Stopwatch {
   read_at: MonotonicTime,
   time: Duration = 0s,
   speed: Int = 0,
   allowed_loss: Duration = 0s,  // The server may lose a real second at each change of speed.
+  allowed_gain: Duration = 0s,  // It keeps its old speed until the command has landed.
 }
 
 fn Stopwatch.catch_up(edit self) {
@@ -498,13 +518,16 @@ fn Stopwatch.try_something(edit self, edit rng: random.Rng) {
   match rng.below(6) {
     0 | 1 => {
       @allowed_loss += 1s * @speed
+      @allowed_gain += latency * @speed
       @speed = [0, 1, 1 + rng.below(120), 1 + rng.below(3_600)][rng.below(4)]
+      @allowed_loss += latency * @speed
       expect ask("ivy", "SPEED {@speed}") == "OK"
     }
     2 => {
-      to = @time.seconds() / 60 + 1 + rng.below(90)
+      to = (@time + @allowed_gain + latency * @speed).seconds() / 60 + 1 + rng.below(90)
       @time = 1m * to
-      @allowed_loss = 0s
+      @allowed_loss = latency * @speed
+      @allowed_gain = 0s
       expect ask("ivy", "SKIP {to / 60}:{(to % 60).zero_pad(2)}") == "OK"
     }
     3 => wait(1ms * rng.below(70_000))
@@ -524,7 +547,7 @@ test "however the clock is set, it's never ahead of a perfect one, and keeps up"
       expect shown + 1m + 1s * perfect.speed > perfect.time - perfect.allowed_loss
 
       perfect.catch_up()  // Reading the server's clock took a moment.
-      expect shown <= perfect.time
+      expect shown <= perfect.time + perfect.allowed_gain
     }
   })
 }
