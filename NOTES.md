@@ -12,6 +12,16 @@ SPEC.md is a short brief, so these were decided here.
 - **Does a report confirm the steps before it?** No, only the step at its own minute. The earlier
   steps' numbers are still predictions, so those steps stay `sent` until each has its own report.
 - **Who moves the clock?** The instructor, who can hold it, run it at any speed or skip ahead.
+- **Does it matter that a planner can tell when a report is filed?** Nothing that they're sent gives
+  it away, but a script that times replies sees the save: about 25 ms in place of 0.2, on a full
+  timeline. That says nothing of what the report holds. Hiding it would take slowing every reply.
+- **Should an instructor be able to undo a typing mistake?** Not today. `SKIP 10:00` for `SKIP 1:00`
+  sends nine hours of steps for good, and a report that's filed after its arrival time is confirmed
+  at once. An undo would break rules 1 and 2, but the server could ask before either.
+- **When does a report set off?** At the start of its minute, though it gives the levels at the end.
+  With a delay of 0:20, the report for 0:30 arrives at 0:50. Strictly, it would be 0:51.
+- **Should every step be sure of room for its report?** Not today. `idle` reports count toward the
+  limit of 4,000, and once that's reached, no other step can be confirmed.
 
 ## Rules that must always hold
 1. Nobody adds, moves or drops a step at a moment that a command can no longer reach, and a step
@@ -48,5 +58,6 @@ SPEC.md is a short brief, so these were decided here.
 - A connection has 60 seconds to sign in, and one try. After that it may stay silent for ever, a
   mistyped command doesn't close it, and a blank line gets no reply. A line that it has begun has to
   end within 60 seconds.
+- Commands that are sent together are run in order, and each is answered before the next is run.
 - A slow console skips ahead to the latest timeline. It's disconnected if it reads nothing for 60
   seconds while an update waits.

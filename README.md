@@ -109,9 +109,10 @@ These hold for today's commands:
   step's number, and a report is kept as it was given. The time, the speed and the delay are each
   changed by no command but their own. A refused command changes nothing.
 - A planner's command changes only the plan, and an instructor's never changes the steps. A tick of
-  the clock changes neither steps nor reports, and never moves a clock that's held.
+  the clock changes neither steps nor reports. It never moves a clock that's held, or whose time or
+  speed has changed since the tick was counted.
 
-These hold for what consoles are shown:
+These hold for the timeline that the server works out for consoles:
 
 - The timeline has a row for each step and each report that has arrived, and no others. A row is
   confirmed exactly when its report has arrived, and then holds just what was reported. The others
@@ -124,11 +125,12 @@ These hold for what consoles are shown:
 
 ### Where the proofs stop
 
-- They begin with a parsed command from a signed-in member, and end with the reply or the update
-  that's to be sent. They cover calls that return, and don't rule out a panic.
+- They begin with a parsed command from a signed-in member, and end with its reply and the timeline's
+  rows. That each row then reaches each console, in the right words, is only tested.
+- They cover calls that return, and don't rule out a panic.
 - They take the store's word for its tables, and assume that only this server has written the data
   folder. The store also checks the first two rules above as it saves each change.
-- They say nothing of timing. Saving a report takes a moment, so a planner who times replies might
+- They say nothing of timing. Saving a report takes a moment, so a planner who times replies can
   tell that something was saved.
 
 ### What's only tested
@@ -138,5 +140,6 @@ clock, the text of the lines (including the `trouble=` marks and the `NOW` line'
 consoles stay in step, and that nothing acknowledged or shown is lost in a crash.
 
 The tests compare random rehearsals with an independent model, with delays of up to 90 minutes, two
-planners, two instructors, a running clock and commands from the wrong role. They also simulate
-races and disk faults, and run the built server with a full timeline and 100 consoles.
+planners, two instructors, a running clock and commands from the wrong role. They compare the clock
+with a perfect one, under random speeds and skips. They also simulate races and disk faults, and run
+the built server with a full timeline and 100 consoles.
