@@ -1,27 +1,7 @@
 # Notes
 
 ## Open questions for the owner
-SPEC.md is a short brief, so these were decided here.
-
-- **What does the spacecraft cost to run?** The brief gives no numbers. The battery, the memory and
-  the cost of each step are invented. Sunlight refills the battery and the downlink empties the
-  memory, both at a steady rate.
-- **May planners add to a plan that a report has put in trouble?** Yes, if the new step is safe
-  itself and leaves no other step shorter than it was. Refusing everything would stop all work
-  over a sent step that nobody can change.
-- **Does a report confirm the steps before it?** No, only the step at its own minute. The earlier
-  steps' numbers are still predictions, so those steps stay `sent` until each has its own report.
-- **Who moves the clock?** The instructor, who can hold it, run it at any speed or skip ahead.
-- **Does it matter that a planner can tell when a report is filed?** Nothing that they're sent gives
-  it away, but a script that times replies sees the save: about 25 ms in place of 0.2, on a full
-  timeline. That says nothing of what the report holds. Hiding it would take slowing every reply.
-- **Should an instructor be able to undo a typing mistake?** Not today. `SKIP 10:00` for `SKIP 1:00`
-  sends nine hours of steps for good, and a report that's filed after its arrival time is confirmed
-  at once. An undo would break rules 1 and 2, but the server could ask before either.
-- **When does a report set off?** At the start of its minute, though it gives the levels at the end.
-  With a delay of 0:20, the report for 0:30 arrives at 0:50. Strictly, it would be 0:51.
-- **Should every step be sure of room for its report?** Not today. `idle` reports count toward the
-  limit of 4,000, and once that's reached, no other step can be confirmed.
+None.
 
 ## Rules that must always hold
 1. Nobody adds, moves or drops a step at a moment that a command can no longer reach, and a step
@@ -37,15 +17,37 @@ SPEC.md is a short brief, so these were decided here.
 8. A step keeps its author's name and its number, and a number is never used again.
 9. A command that breaks none of the rules is accepted, and does just what it says. A report is
    kept as it was given, unless an instructor replaces it before it arrives.
+10. A sequence is never split. Its steps keep their order and spacing, with no other step among
+    them, and either all are editable or none is.
+11. A sequence is added, moved or dropped whole or not at all. No update shows part of such a
+    change, and no crash keeps part of one.
+12. Every rule that holds for single steps holds with sequences.
 
 ## Other rules
-- Any planner may move or drop any step.
+- The battery, the memory and the cost of each step are README.md's invented numbers. Sunlight
+  refills the battery and the downlink empties the memory, both at a steady rate.
+- Any planner may move or drop any step or sequence.
+- Planners may add to a plan that a report has put in trouble, if each new step is safe itself and
+  no other step is left shorter than it was.
 - A step in trouble may be moved to a minute where it's still in trouble, but no deeper.
+- An edit of a sequence is judged only by the finished plan, and each step against its own old
+  shortfall. So a move that helps three steps and leaves the fourth shorter is refused.
+- `taken` is about the earliest minute that clashes. It names the sequence if that's a waiting minute.
+- A `MOVE` that would make a sequence begin before 0:00 is `too-late`.
 - Predictions assume that every step runs in full, even one in trouble, so a level may be negative.
 - A turn stores nothing, so it's never in trouble for memory.
 - A past step with no report of its own keeps its prediction and any `trouble=` mark, but the `NOW`
   line counts only the steps after the current minute.
+- A report confirms only the step at its own minute. Earlier steps, even in the same sequence, stay
+  `sent` until each has its own report.
+- A report sets off at the start of its minute, though it gives the levels at the end. With a delay
+  of 0:20, the report for 0:30 arrives at 0:50.
 - Reports may be filed in any order. One for an earlier minute never overrides a later one.
+- Replies aren't slowed to hide a save, so a planner who times them can tell that a report was
+  filed, though not what it holds.
+- Only an instructor moves the clock, and can hold it, run it or skip ahead.
+- An instructor's command can't be undone, and the server doesn't ask first. A mistyped `SKIP` sends
+  steps for good, and a report that's filed after its arrival time is confirmed at once.
 - Mission time stands still while the server is down or can't save, and then goes on at the same
   speed. It falls behind while a save takes over a second, and doesn't catch up. The machine's date
   doesn't affect it. It stops at 9999:59, where its next move sets the speed to 0.
@@ -53,6 +55,8 @@ SPEC.md is a short brief, so these were decided here.
   drops the part of a real second that had gone, and keeps the part of a mission minute. A `SKIP` to
   a later minute, or a restart, begins its minute afresh.
 - A rehearsal holds 2,000 steps, sent ones included, and 4,000 reports. A line may have 512 bytes.
+- No room is kept for a step's report. `idle` reports count toward the 4,000, and once that's
+  reached, no other step can be confirmed.
 - A name is 1 to 32 ASCII letters, digits, `-` or `_`. The server exits with 2 if one isn't, or if no
   instructor is named, or one who has no token.
 - A connection has 60 seconds to sign in, and one try. After that it may stay silent for ever, a
