@@ -6,7 +6,8 @@ import ./team { Name }
 
 pub type StepId = Int where it >= 1
 
-pub data Step { id: StepId, author: Name, action: Action }
+// A sequence has the number of its first step.
+pub data Step { id: StepId, author: Name, action: Action, sequence: StepId? = none }
 
 // A report for a minute that has no step says `idle`.
 pub type Outcome = done | failed | idle

@@ -5,7 +5,9 @@ import ./team { Role }
 pub type Refusal =
   | needs_role(Role)
   | too_late(sent_through: Int)
+  | range
   | taken(at: Minute)
+  | held(at: Minute, sequence: Int)
   | missing(id: Int)
   | battery(at: Minute, short_by: Int)
   | memory(at: Minute, short_by: Int)
@@ -22,7 +24,9 @@ pub fn Refusal.explain(self) -> Text {
     :needs_role(role) => "forbidden that command is for {role.name}s"
     :too_late(sent_through) =>
       "too-late commands have already left for every minute through {minutes.format(sent_through)}"
+    :range => "range the sequence would end after {minutes.format(minutes.last_minute)}"
     :taken(at) => "taken there is already a step at {minutes.format(at)}"
+    :held(at, sequence) => "taken sequence {sequence} is waiting at {minutes.format(at)}"
     :missing(id) => "missing there is no step {id}"
     :battery(at, short_by) =>
       "battery the step at {minutes.format(at)} would end {short_by} Wh below the reserve"

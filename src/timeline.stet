@@ -7,6 +7,7 @@ import ./craft { Action }
 import ./forecast { Entry, Report, Row, Step, StepId }
 import ./minutes { Minute }
 import ./refusal { Refusal }
+import ./sequences { Sequence }
 import ./team { Name }
 
 const max_steps = 2_000
@@ -272,7 +273,7 @@ pub fn Timeline.add_step(edit self, author: Name, at: Minute, action: Action) ->
   }
 
   @check_reachable(at)
-  if @steps.has(at) { fail Refusal.taken(at) }
+  sequences.check_free(@steps, at, at)
   if @steps.size() >= max_steps { fail Refusal.full }
 
   step = Step { id: @next_id, author, action }
@@ -281,6 +282,21 @@ pub fn Timeline.add_step(edit self, author: Name, at: Minute, action: Action) ->
   draft.next_id += 1
   @adopt(draft)
   step.id
+}
+
+// Returns the sequence's number.
+pub fn Timeline.add_sequence(edit self, author: Name, at: Minute, cues: Sequence) -> StepId {
+  @check_reachable(at)
+  last = Minute.of(at + cues[cues.size - 1].offset) else fail Refusal.range
+  sequences.check_free(@steps, at, last)
+  if @steps.size() + cues.size > max_steps { fail Refusal.full }
+
+  id = @next_id
+  var draft = copy self
+  sequences.insert(edit draft.steps, at, cues, id, author)
+  draft.next_id += cues.size
+  @adopt(draft)
+  id
 }
 
 pub fn Timeline.move_step(edit self, id: StepId, to: Minute) {
@@ -293,10 +309,10 @@ pub fn Timeline.move_step(edit self, id: StepId, to: Minute) {
   (from, step) = @find_step(id)
   @check_reachable(from)
   @check_reachable(to)
-  if to != from and @steps.has(to) { fail Refusal.taken(to) }
 
   var draft = copy self
   draft.steps.remove(from)
+  sequences.check_free(draft.steps, to, to)
   draft.steps.insert(to, step)
   @adopt(draft)
 }

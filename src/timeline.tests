@@ -176,6 +176,86 @@ test "when the reports are full, one that's on its way can still be corrected" {
   state.file_report(max_reports, reading(:idle, 2, 2))
 }
 
+// A sequence of small turns.
+fn turns(offsets: [Size]) -> Sequence {
+  offsets.map(offset => sequences.Cue { offset, action: :turn(3) })
+}
+
+// Each step's minute, number and sequence.
+fn Timeline.layout(self) -> List<(Int, Int, Int?)> {
+  @steps.all().to_list().map(((at, step)) => (at, step.id, step.sequence))
+}
+
+fn refusal_of(command: fn() fails Refusal) -> Refusal? {
+  command() catch reason { return reason }
+  none
+}
+
+// Step 1 is at 50. Sequence 2 has steps at 60, 61 and 65.
+fn timeline_with_sequence() -> Timeline {
+  var state = timeline_with([(50, :turn(3))])
+  _ = state.add_sequence("ann", 60, turns([0, 1, 5]))
+  state
+}
+
+test "a sequence's steps get the next numbers, and the first is the sequence's" {
+  var state = timeline_with_sequence()
+  expect state.add_sequence("bo", 66, turns([0, 2])) == 5
+  expect state.add_step("bo", 59, :turn(3)) == 7
+  expect state.layout()
+    == [(50, 1, none), (59, 7, none), (60, 2, 2), (61, 3, 2), (65, 4, 2), (66, 5, 5), (68, 6, 5)]
+}
+
+test "nothing is added or moved into a sequence's minutes" {
+  var state = timeline_with_sequence()
+  at: Minute = each(60..=65)
+  expected: Refusal = if at is 62..=64 { :held(at, 2) } else { :taken(at) }
+  expect refusal_of(() => { _ = state.add_step("bo", at, :turn(3)) }) == expected
+  expect refusal_of(() => state.move_step(1, at)) == expected
+  expect refusal_of(() => { _ = state.add_sequence("bo", at, turns([0, 1])) }) == expected
+}
+
+test "a sequence isn't placed over or around another step" {
+  var state = timeline_with_sequence()
+  expect state.add_sequence("bo", 49, turns([0, each(1, 2)])) fails :taken(50)
+  expect state.add_sequence("bo", 59, turns([0, 7])) fails :taken(60)
+  expect state.add_sequence("bo", 51, turns([0, 8])) == 5
+}
+
+test "the gap between two sequences is free" {
+  var state = timeline_with_sequence()
+  _ = state.add_sequence("bo", 67, turns([0, 1]))
+  expect state.add_step("bo", 66, :turn(3)) == 7
+}
+
+test "a sequence may end at the last minute, and no later" {
+  var state = Timeline {}
+  expect state.add_sequence("ann", minutes.last_minute - 4, turns([0, 5])) fails :range
+  expect state.add_sequence("ann", minutes.last_minute - 5, turns([0, 5])) == 1
+}
+
+test "each step of a sequence counts toward the limit, and refusals come in order" {
+  var state = Timeline { next_id: max_steps }
+  for id in 1..=max_steps - 2 {
+    state.steps.insert(100 + id, Step { id, author: "ann", action: :turn(1) })
+  }
+
+  samples: Sequence = List.filled_by(3, offset => sequences.Cue { offset, action: :sample })
+  expect state.add_sequence("ann", 20, turns([0, 1, minutes.last_minute])) fails :too_late(20)
+  expect state.add_sequence("ann", 101, turns([0, 1, minutes.last_minute])) fails :range
+  expect state.add_sequence("ann", 99, samples) fails :taken(101)
+  expect state.add_sequence("ann", 60, samples) fails :full
+  expect state.add_sequence("ann", 60, turns([0, 1])) == max_steps
+}
+
+test "a sequence whose last step makes trouble leaves nothing behind, and uses no numbers" {
+  var state = Timeline {}
+  samples: Sequence = List.filled_by(3, offset => sequences.Cue { offset, action: :sample })
+  expect state.add_sequence("ann", 60, samples) fails :battery(62, 46)
+  expect state.add_step("ann", 60, :sample) == 1
+  expect state.layout() == [(60, 1, none)]
+}
+
 // Returns whether the store's rules allow this edit, which bypasses the methods' own checks.
 fn is_allowed(make_edit: fn(edit Timeline)) -> Bool {
   var before = timeline_with([(60, :sample), (61, :sample)])

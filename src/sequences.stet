@@ -1,0 +1,49 @@
+// Steps that are planned, moved, dropped and sent as one. A sequence holds every minute from its
+// first step to its last. Nothing is stored for a wait, which is just the gap between two steps.
+import server/store
+import ./craft { Action }
+import ./forecast { Step, StepId }
+import ./minutes { Minute }
+import ./refusal { Refusal }
+import ./team { Name }
+
+// What a sequence does, and how many minutes after its first step.
+pub data Cue { offset: Size, action: Action }
+
+// A sequence as a planner asks for it, before it has a time or any numbers.
+pub type Sequence = List<Cue> where is_sequence(it)
+
+fn is_sequence(cues: [Cue]) -> Bool {
+  2 <= cues.size <= 20
+    and cues[0].offset == 0
+    and every i in 1..cues.size { cues[i - 1].offset < cues[i].offset }
+}
+
+pub type Plan = store.Table<Minute, Step>
+
+// A sequence that has a step at or before some minute, and goes on at the later minute `next`.
+data Unfinished { sequence: StepId, next: Minute }
+
+// No other step is among a sequence's, so only the nearest step on each side has to be looked at.
+fn unfinished_at(plan: Plan, at: Minute) -> Unfinished? {
+  earlier = try plan.all().through(at).reversed().first()
+  sequence = try earlier.value().sequence
+  later = try plan.all().after(at).first()
+  if later.value().sequence == sequence { Unfinished { sequence, next: later.key() } } else { none }
+}
+
+// Fails with the earliest of these minutes that has a step, or that a sequence waits in.
+pub fn check_free(plan: Plan, first: Minute, last: Minute) {
+  if not plan.has(first) and unfinished_at(plan, first) is some(waiting) {
+    fail Refusal.held(first, waiting.sequence)
+  }
+
+  if plan.all().from(first).first()?.key() is some(at) and at <= last { fail Refusal.taken(at) }
+}
+
+// Its steps are numbered from `id`, which is also the sequence's number.
+pub fn insert(edit plan: Plan, first: Minute, cues: Sequence, id: StepId, author: Name) {
+  for i, cue in cues {
+    plan.insert(first + cue.offset, Step { id: id + i, author, action: cue.action, sequence: id })
+  }
+}
