@@ -47,3 +47,28 @@ pub fn insert(edit plan: Plan, first: Minute, cues: Sequence, id: StepId, author
     plan.insert(first + cue.offset, Step { id: id + i, author, action: cue.action, sequence: id })
   }
 }
+
+// The minutes of the steps that move or are dropped with the one at `at`, itself included, in
+// order.
+pub fn minutes_with(plan: Plan, at: Minute) -> List<Minute> {
+  sequence = plan.get(at)?.sequence else return [at]
+  plan.all().keys().filter(minute => plan.get(minute)?.sequence == sequence)
+}
+
+pub fn without(plan: Plan, group: [Minute]) -> Plan {
+  var rest = copy plan
+  for at in group { rest.remove(at) }
+  rest
+}
+
+// Moves the steps at these minutes by `shift`. They may land on the minutes that they leave.
+pub fn shifted(plan: Plan, group: [Minute], shift: Int) -> Plan {
+  last = Minute.of(group[group.size - 1] + shift) else fail Refusal.range
+  var moved = without(plan, group)
+  check_free(moved, group[0] + shift, last)
+  for at in group {
+    moved.insert(at + shift, plan.get(at) else panic("there's no step to move"))
+  }
+
+  moved
+}

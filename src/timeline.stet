@@ -247,7 +247,7 @@ pub spec fn Timeline.can_drop(self, id: StepId) -> Bool {
   any at: Minute { @steps.row(at)?.id == id and at - @now > @delay }
 }
 
-fn Timeline.check_reachable(self, at: Minute) {
+fn Timeline.check_reachable(self, at: Int) {
   if at <= @sent_through() { fail Refusal.too_late(@sent_through()) }
 }
 
@@ -299,6 +299,7 @@ pub fn Timeline.add_sequence(edit self, author: Name, at: Minute, cues: Sequence
   id
 }
 
+// The rest of the step's sequence moves with it.
 pub fn Timeline.move_step(edit self, id: StepId, to: Minute) {
   claim if (old self).has_unique_ids() { succeeds == (old self).can_move(id, to) }
   claim if succeeds { is_move(old self, self, id, to) }
@@ -306,18 +307,17 @@ pub fn Timeline.move_step(edit self, id: StepId, to: Minute) {
   claim if forecast.is_safe((old self).rows()) { forecast.is_safe(@rows()) }
   claim if fails { identical(self, old self) }
 
-  (from, step) = @find_step(id)
-  @check_reachable(from)
-  @check_reachable(to)
+  from = @find_step(id)
+  group = sequences.minutes_with(@steps, from)
+  @check_reachable(group[0])
+  @check_reachable(group[0] + to - from)
 
   var draft = copy self
-  draft.steps.remove(from)
-  sequences.check_free(draft.steps, to, to)
-  draft.steps.insert(to, step)
+  draft.steps = sequences.shifted(@steps, group, to - from)
   @adopt(draft)
 }
 
-// Steps only use battery and memory up, so dropping one can't make trouble.
+// Its whole sequence goes too. Steps only use battery and memory up, so this can't make trouble.
 pub fn Timeline.drop_step(edit self, id: StepId) {
   claim if (old self).has_unique_ids() { succeeds == (old self).can_drop(id) }
   claim if succeeds { is_drop(old self, self, id) }
@@ -327,18 +327,19 @@ pub fn Timeline.drop_step(edit self, id: StepId) {
 
   claim if fails { identical(self, old self) }
 
-  (at, _) = @find_step(id)
-  @check_reachable(at)
-  @steps.remove(at)
+  group = sequences.minutes_with(@steps, @find_step(id))
+  @check_reachable(group[0])
+  @steps = sequences.without(@steps, group)
 }
 
-fn Timeline.find_step(self, id: StepId) -> (Minute, Step) {
-  claim if succeeds { @steps.row(result.0) == result.1 and result.1.id == id }
+// Returns its minute.
+fn Timeline.find_step(self, id: StepId) -> Minute {
+  claim if succeeds { @steps.row(result)?.id == id }
   claim if fails {
     every at: Minute { @steps.row(at)?.id != id }
   }
 
-  @steps.all().to_list().first_where(((_, step)) => step.id == id) else fail Refusal.missing(id)
+  @steps.all().to_list().first_where(((_, step)) => step.id == id)?.0 else fail Refusal.missing(id)
 }
 
 // Takes on an edited plan, unless it makes new trouble.

@@ -256,6 +256,41 @@ test "a sequence whose last step makes trouble leaves nothing behind, and uses n
   expect state.layout() == [(60, 1, none)]
 }
 
+test "moving any step of a sequence moves all of it, even over its own minutes" {
+  var state = timeline_with_sequence()
+  (id, offset) = each((2, 0), (3, 1), (4, 5))
+  first = each(21, 55, 59, 60, 61, 65, minutes.last_minute - 5)
+  state.move_step(id, first + offset)
+  expect state.layout().sorted_by(step => step.1)
+    == [(50, 1, none), (first, 2, 2), (first + 1, 3, 2), (first + 5, 4, 2)]
+}
+
+test "a move is refused for where any part of the sequence would land" {
+  var state = timeline_with_sequence()
+  _ = state.add_sequence("bo", 100, turns([0, 30]))
+  before = state.layout()
+  expect state.move_step(4, each(0, 25)) fails :too_late(20)
+  expect state.move_step(2, minutes.last_minute - 4) fails :range
+  expect state.move_step(2, each(45, 47)) fails :taken(50)
+  expect state.move_step(4, 115) fails :held(110, 5)
+  expect state.layout() == before
+}
+
+test "dropping any step of a sequence drops all of it, and frees its minutes" {
+  var state = timeline_with_sequence()
+  _ = state.add_sequence("ann", 66, turns([0, 1]))
+  state.drop_step(each(2, 3, 4))
+  expect state.add_step("bo", 63, :turn(3)) == 7
+  expect state.layout() == [(50, 1, none), (63, 7, none), (66, 5, 5), (67, 6, 5)]
+}
+
+test "a sequence can't be moved or dropped by its last step once its first has been sent" {
+  var state = timeline_with_sequence()
+  state.skip_to(40)
+  expect state.move_step(4, 90) fails :too_late(_)
+  expect state.drop_step(4) fails :too_late(_)
+}
+
 // Returns whether the store's rules allow this edit, which bypasses the methods' own checks.
 fn is_allowed(make_edit: fn(edit Timeline)) -> Bool {
   var before = timeline_with([(60, :sample), (61, :sample)])
