@@ -32,6 +32,13 @@ fn unfinished_at(plan: Plan, at: Minute) -> Unfinished? {
   if later.value().sequence == sequence { Unfinished { sequence, next: later.key() } } else { none }
 }
 
+// Returns `at`, or the last minute of a sequence that has begun by then and goes on after it.
+pub fn extend_to_end(plan: Plan, at: Minute) -> Minute {
+  var end = at
+  while unfinished_at(plan, end) is some(unfinished) { end = unfinished.next }
+  end
+}
+
 // Fails with the earliest of these minutes that has a step, or that a sequence waits in.
 pub fn check_free(plan: Plan, first: Minute, last: Minute) {
   if not plan.has(first) and unfinished_at(plan, first) is some(waiting) {

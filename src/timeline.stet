@@ -48,8 +48,10 @@ pub Timeline is saved_state.Stored {
     kept_delay = tx.keeps_rule("the delay is fixed once the rehearsal has begun", delay_is_fixed)
     proved require kept_delay
 
-    edits_are_in_time =
-      after.steps.all_changes(before.steps, (at, _, _) => at - after.now > after.delay)
+    edits_are_in_time = after.steps.all_changes(
+      before.steps,
+      (at, _, _) => at - after.now > after.delay and at > before.sent_through(),
+    )
     kept_steps = tx.keeps_rule("a step changes only where a command can reach", edits_are_in_time)
     proved require kept_steps
 
@@ -98,8 +100,12 @@ spec fn reuses_no_id(before: Timeline, after: Timeline) -> Bool {
 pub const database = saved_state.Database<Timeline>.new()
 
 // The last minute that a command can no longer reach. Part of the current minute has gone, so a
-// command that left now would arrive just after this one had begun.
-pub fn Timeline.sent_through(self) -> Int { @now + @delay }
+// command that left now would arrive just after this one had begun. A sequence leaves as one
+// message, so its first step takes the rest with it.
+pub fn Timeline.sent_through(self) -> Int {
+  at = Minute.of(@now + @delay) else return @now + @delay
+  sequences.extend_to_end(@steps, at)
+}
 
 // When a report that the spacecraft sent at this minute reaches the ground.
 fn Timeline.arrival_of(self, at: Minute) -> Int { at + @delay }

@@ -287,8 +287,37 @@ test "dropping any step of a sequence drops all of it, and frees its minutes" {
 test "a sequence can't be moved or dropped by its last step once its first has been sent" {
   var state = timeline_with_sequence()
   state.skip_to(40)
-  expect state.move_step(4, 90) fails :too_late(_)
-  expect state.drop_step(4) fails :too_late(_)
+  expect state.move_step(4, 90) fails :too_late(65)
+  expect state.drop_step(4) fails :too_late(65)
+}
+
+test "a sequence is sent all at once, and sent-through waits at its end for the clock" {
+  var state = timeline_with_sequence()
+  _ = state.add_sequence("bo", 66, turns([0, 4]))
+  (now, sent_through, editable) =
+    each((39, 59, 5), (40, 65, 2), (41, 65, 2), (43, 65, 2), (45, 65, 2), (46, 70, 0), (51, 71, 0))
+  state.skip_to(now)
+  expect state.sent_through() == sent_through
+  expect state.rows().count(row => row.status is :editable(_)) == editable
+}
+
+test "a sent sequence's waiting minutes are too late, and the minute after it isn't" {
+  var state = timeline_with_sequence()
+  state.skip_to(40)
+  expect state.add_step("bo", 63, :turn(3)) fails :too_late(65)
+  expect state.add_sequence("bo", 65, turns([0, 1])) fails :too_late(65)
+  expect state.add_sequence("bo", 66, turns([0, 1])) == 5
+  expect state.move_step(6, 66) fails :too_late(65)
+  state.drop_step(6)
+}
+
+test "a sequence that ends at the last minute is sent, and sent-through goes on past it" {
+  var state = Timeline {}
+  _ = state.add_sequence("ann", minutes.last_minute - 5, turns([0, 5]))
+  state.skip_to(minutes.last_minute - 25)
+  expect state.sent_through() == minutes.last_minute
+  state.skip_to(minutes.last_minute)
+  expect state.sent_through() == minutes.last_minute + 20
 }
 
 // Returns whether the store's rules allow this edit, which bypasses the methods' own checks.
@@ -320,4 +349,13 @@ test "the store refuses a report from the future, or a change to one that has ar
 
 test "the store refuses to lose a report that's on its way" {
   expect not is_allowed(state => state.reports.remove(21))
+}
+
+test "the store refuses any change to the minutes of a sequence that has been sent" {
+  var before = timeline_with_sequence()
+  before.skip_to(40)
+  at: Minute = each(61, 63, 65, 66)
+  var after = copy before
+  after.steps.put(at, Step { id: 9, author: "ann", action: :sample })
+  expect finish_change(before, edit after) == (at == 66)
 }
