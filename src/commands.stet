@@ -7,7 +7,7 @@ import ./minutes { Minute }
 
 fn role_for(command: Command) -> Role {
   match command {
-    :add(_, _) | :move(_, _) | :drop(_) => :planner
+    :add(_, _) | :sequence(_, _) | :move(_, _) | :drop(_) => :planner
     :report(_, _) | :delay(_) | :speed(_) | :skip(_) => :instructor
   }
 }
@@ -36,6 +36,7 @@ pub fn run(edit state: Timeline, member: Member, command: Command) -> Text {
   claim if succeeds {
     match command {
       :add(at, action) => timeline.is_addition(old state, state, member.name, at, action)
+      :sequence(at, cues) => timeline.is_sequence_addition(old state, state, member.name, at, cues)
       :move(id, to) => timeline.is_move(old state, state, id, to)
       :drop(id) => timeline.is_drop(old state, state, id)
       :report(at, report) => state.filed_report(at) == report
@@ -71,6 +72,7 @@ pub fn run(edit state: Timeline, member: Member, command: Command) -> Text {
   if member.role != role_for(command) { fail Refusal.needs_role(role_for(command)) }
   match command {
     :add(at, action) => return "OK {state.add_step(member.name, at, action)}"
+    :sequence(at, cues) => return "OK {state.add_sequence(member.name, at, cues)}"
     :move(id, to) => state.move_step(id, to)
     :drop(id) => state.drop_step(id)
     :report(at, report) => state.file_report(at, report)

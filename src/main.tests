@@ -635,3 +635,158 @@ test "a planner is sent the same bytes, whatever report is on its way" {
     ]
   })
 }
+
+// Sends a command that has to get this reply, and returns the one update that every console gets.
+fn shared_update(console: Str, line: Str, reply: Str) -> List<Text> {
+  for name in ["ann", "bo", "ivy"] { _ = updates(name) }
+  received = exchange(console, "{line}\n")
+  expect received.first() == reply
+  update = copy received[1..]
+  expect update.find_where(each => each.starts_with("NOW")) == update.size - 1
+  for name in ["ann", "bo", "ivy"] {
+    if name != console { expect updates(name) == update }
+  }
+
+  update
+}
+
+// The time, status and battery on each AT line.
+fn batteries(lines: [Text]) -> List<Text> {
+  lines.filter(line => line.starts_with("AT")).map(line => {
+    words = line.words().list()
+    battery = words.first_where(word => word.starts_with("battery=")) else panic("it has none")
+    "{words[1]} {words[2]} {battery.trim_prefix("battery=")}"
+  })
+}
+
+fn plan_an_attempt() {
+  expect ask("ann", "ADD 0:30 sample") == "OK 1"
+  expect shared_update("ann", "SEQUENCE 1:28 turn 90, photo 20, wait 2, sample, turn -90", "OK 2")
+    == [
+      "AT 1:28 editable step=2 sequence=2 by=ann action=turn:90 predicted battery=836 free=1890",
+      "AT 1:29 editable step=3 sequence=2 by=ann action=photo:20 predicted battery=798 free=1495",
+      "AT 1:32 editable step=4 sequence=2 by=ann action=sample predicted battery=554 free=1110",
+      "AT 1:33 editable step=5 sequence=2 by=ann action=turn:-90 predicted battery=526 free=1115",
+      "NOW 0:00 speed=0 delay=0:20 sent-through=0:20 predicted battery=1000 free=2000",
+    ]
+}
+
+fn refuse_edits_around_the_attempt() {
+  before = whole_timeline()
+  for (line, reply) in [
+    ("ADD 1:30 turn 3", "ERR taken sequence 2 is waiting at 1:30"),
+    ("MOVE 1 1:31", "ERR taken sequence 2 is waiting at 1:31"),
+    ("SEQUENCE 1:26 turn 3, wait 7, turn 3", "ERR taken there is already a step at 1:28"),
+    ("SEQUENCE 0:20 turn 3, turn 3", "ERR too-late "),
+    ("MOVE 5 0:25", "ERR too-late "),
+    ("SEQUENCE 9999:59 turn 3, turn 3", "ERR range the sequence would end after 9999:59"),
+    ("MOVE 2 9999:55", "ERR range "),
+    ("SEQUENCE 2:00 turn 3, sample, sample", "ERR battery "),
+    ("SEQUENCE 12:00 photo 60,photo 60", "ERR memory "),
+    ("SEQUENCE 12:00 sample", "ERR syntax "),
+    ("SEQUENCE 12:00 sample, sample, wait 1", "ERR syntax "),
+    ("SEQUENCE 12:00 sample, wait 1, wait 1, sample", "ERR syntax "),
+  ] {
+    expect ask("bo", line).starts_with(reply)
+  }
+
+  expect ask("ivy", "SEQUENCE 12:00 turn 3, turn 3").starts_with("ERR forbidden ")
+  expect updates("ann").is_empty()
+  expect whole_timeline() == before
+}
+
+fn put_off_the_attempt() {
+  expect ask("ivy", "SKIP 0:50") == "OK"
+  reported = shared_update("ivy", "REPORT 0:30 failed 320 1900", "OK")
+  expect batteries(reported[1..])
+    == ["1:28 editable 406", "1:29 editable 368", "1:32 editable 124", "1:33 editable 96"]
+  expect reported[5].ends_with(" trouble-sent=0 trouble-editable=2")
+
+  expect batteries(shared_update("bo", "MOVE 4 1:33", "OK"))
+    == ["1:29 editable 408", "1:30 editable 370", "1:33 editable 126", "1:34 editable 98"]
+  expect ask("bo", "MOVE 4 1:32").starts_with("ERR battery ")
+
+  moved = shared_update("bo", "MOVE 2 3:10", "OK")
+  expect moved[..4] == ["GONE 1:29", "GONE 1:30", "GONE 1:33", "GONE 1:34"]
+  expect batteries(moved)
+    == ["3:10 editable 610", "3:11 editable 572", "3:14 editable 328", "3:15 editable 300"]
+  expect moved[4..8].all(line => line.contains(" sequence=2 by=ann "))
+  expect not moved.any(line => line.contains("trouble"))
+}
+
+fn send_the_attempt() {
+  expect shared_update("ivy", "SKIP 2:49", "OK")
+    == ["NOW 2:49 speed=0 delay=0:20 sent-through=3:09 predicted battery=598 free=2000"]
+  sent = shared_update("ivy", "SKIP 2:50", "OK")
+  expect batteries(sent) == ["3:10 sent 610", "3:11 sent 572", "3:14 sent 328", "3:15 sent 300"]
+  expect sent[4] == "NOW 2:50 speed=0 delay=0:20 sent-through=3:15 predicted battery=600 free=2000"
+
+  for line in ["DROP 5", "MOVE 5 4:00", "ADD 3:12 turn 3"] {
+    expect ask("ann", line)
+      == "ERR too-late commands have already left for every minute through 3:15"
+  }
+
+  expect shared_update("ann", "ADD 3:16 turn 3", "OK 6")[0]
+    == "AT 3:16 editable step=6 by=ann action=turn:3 predicted battery=301 free=1225"
+}
+
+fn get_the_sent_attempt_into_trouble() {
+  expect ask("ivy", "SKIP 2:51") == "OK"
+  reported = shared_update("ivy", "REPORT 2:31 idle 480 2000", "OK")
+  expect batteries(reported[1..])
+    == ["3:10 sent 528", "3:11 sent 490", "3:14 sent 246", "3:15 sent 218", "3:16 editable 219"]
+  expect reported[6]
+    == "NOW 2:51 speed=0 delay=0:20 sent-through=3:15 predicted battery=520"
+      + " free=2000 trouble-sent=2 trouble-editable=1"
+
+  before = whole_timeline()
+  kill()
+  start([])
+  reconnect()
+  expect whole_timeline() == before
+}
+
+fn confirm_part_of_the_attempt() {
+  for line in ["SKIP 3:32", "REPORT 3:11 failed 500 2000", "REPORT 3:12 idle 500 2000"] {
+    expect ask("ivy", line) == "OK"
+  }
+
+  lines = whole_timeline()
+  expect lines[2].starts_with("AT 3:10 sent step=2 sequence=2 ")
+  expect lines[3..6] == [
+    "AT 3:11 confirmed step=3 sequence=2 by=ann action=photo:20 outcome=failed"
+      + " reported battery=500 free=2000",
+    "AT 3:12 confirmed outcome=idle reported battery=500 free=2000",
+    "AT 3:14 sent step=4 sequence=2 by=ann action=sample predicted battery=254 free=1600"
+      + " trouble=battery",
+  ]
+}
+
+fn drop_another_sequence() {
+  added = shared_update("bo", "SEQUENCE 6:00 turn 3,wait 60,photo 1", "OK 7")
+  expect added[0].starts_with("AT 6:00 editable step=7 sequence=7 by=bo ")
+  expect added[1].starts_with("AT 7:01 editable step=8 sequence=7 by=bo ")
+  expect shared_update("ann", "DROP 8", "OK")[..2] == ["GONE 6:00", "GONE 7:01"]
+  expect shared_update("ann", "ADD 6:30 turn 3", "OK 9")[0]
+    .starts_with("AT 6:30 editable step=9 by=ann ")
+}
+
+test "a sampling attempt is planned, put off, sent and reported on as one sequence" {
+  with_server(() => {
+    plan_an_attempt()
+    refuse_edits_around_the_attempt()
+    put_off_the_attempt()
+    send_the_attempt()
+    get_the_sent_attempt_into_trouble()
+    confirm_part_of_the_attempt()
+    drop_another_sequence()
+  })
+}
+
+test "the longest sequence fits on a line" {
+  with_server(() => {
+    items = List.filled_by(20, _ => "turn -180").join(" , wait 60 , ")
+    expect shared_update("ann", "SEQUENCE 9980:40 {items}", "OK 1")[19]
+      .starts_with("AT 9999:59 editable step=20 sequence=1 ")
+  })
+}

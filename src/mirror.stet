@@ -88,7 +88,8 @@ fn summary_line(state: Timeline, rows: [Row]) -> Text {
 }
 
 fn step_fields(step: Step) -> Text {
-  "step={step.id} by={step.author} action={action_word(step.action)}"
+  sequence = if step.sequence is some(id) { " sequence={id}" } else { "" }
+  "step={step.id}{sequence} by={step.author} action={action_word(step.action)}"
 }
 
 fn action_word(action: Action) -> Text {

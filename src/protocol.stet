@@ -2,13 +2,19 @@
 import ./craft { Action, Degrees, Frames, Levels }
 import ./forecast { Outcome, Report, StepId }
 import ./minutes { Minute }
+import ./sequences { Cue, Sequence }
 import ./timeline { Delay, Speed }
 
-pub const usage = "ADD H:MM turn DEGREES|photo FRAMES|sample, MOVE STEP H:MM, DROP STEP,"
+pub const usage = "ADD H:MM turn DEGREES|photo FRAMES|sample,"
+  + " SEQUENCE H:MM and 2 to 20 of those steps with commas and any wait MINUTES between them,"
+  + " MOVE STEP H:MM, DROP STEP,"
   + " REPORT H:MM done|failed|idle BATTERY FREE, DELAY H:MM, SPEED N, SKIP H:MM"
+
+type Wait = Int where 1 <= it <= 60
 
 pub type Command =
   | add(at: Minute, action: Action)
+  | sequence(at: Minute, cues: Sequence)
   | move(id: StepId, to: Minute)
   | drop(id: StepId)
   | report(at: Minute, report: Report)
@@ -27,6 +33,8 @@ pub fn parse_command(line: [u8]) -> Command? {
   words = text.words().list()
   match words {
     ["add", at, ..] => :add(try minutes.parse(at), try parse_action(words[2..]))
+    ["sequence", at, ..] =>
+      :sequence(try minutes.parse(at), try parse_sequence(words[2..].join(" ")))
     ["move", id, to] => :move(try StepId.of(try id.to_int()), try minutes.parse(to))
     ["drop", id] => :drop(try StepId.of(try id.to_int()))
     ["report", at, outcome, battery, free_memory] =>
@@ -36,6 +44,24 @@ pub fn parse_command(line: [u8]) -> Command? {
     ["skip", to] => :skip(try minutes.parse(to))
     else => none
   }
+}
+
+fn parse_sequence(items: Str) -> Sequence? {
+  var cues = List<Cue>(), offset = 0, follows_step = false
+  for item in items.split(',') {
+    words = item.words().list()
+    if words is ["wait", length] {
+      if not follows_step { return none }
+      offset += try Wait.of(try length.to_int())
+      follows_step = false
+    } else {
+      cues.push(Cue { offset, action: try parse_action(words) })
+      offset += 1
+      follows_step = true
+    }
+  }
+
+  if follows_step { Sequence.of(cues) } else { none }
 }
 
 fn parse_action(words: [Str]) -> Action? {

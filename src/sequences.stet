@@ -48,6 +48,29 @@ pub fn check_free(plan: Plan, first: Minute, last: Minute) {
   if plan.all().from(first).first()?.key() is some(at) and at <= last { fail Refusal.taken(at) }
 }
 
+pub spec fn is_insertion(
+  before: Plan,
+  after: Plan,
+  first: Minute,
+  cues: [Cue],
+  id: StepId,
+  author: Name,
+) -> Bool {
+  has_each = every i, cue in cues {
+    Minute.of(first + cue.offset) is some(at)
+      and before.row(at) is none
+      and after.row(at) is some(step)
+      and step.id == id + i
+      and step.author == author
+      and step.action == cue.action
+      and step.sequence == id
+  }
+
+  has_each and every at: Minute {
+    after.row(at) == before.row(at) or any cue in cues { first + cue.offset == at }
+  }
+}
+
 // Its steps are numbered from `id`, which is also the sequence's number.
 pub fn insert(edit plan: Plan, first: Minute, cues: Sequence, id: StepId, author: Name) {
   for i, cue in cues {

@@ -209,6 +209,17 @@ pub spec fn is_addition(
   }
 }
 
+// `after` has these steps at minutes that were free, and the other steps as they were.
+pub spec fn is_sequence_addition(
+  before: Timeline,
+  after: Timeline,
+  author: Name,
+  at: Minute,
+  cues: Sequence,
+) -> Bool {
+  sequences.is_insertion(before.steps, after.steps, at, cues, before.next_id, author)
+}
+
 // The step with this number has gone to a minute that no other had, and the rest are as they were.
 pub spec fn is_move(before: Timeline, after: Timeline, id: StepId, to: Minute) -> Bool {
   any from: Minute {
