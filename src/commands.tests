@@ -4,7 +4,16 @@ import random
 import ./mirror { Mirror }
 import ./team
 
-data Planned { id: Int, author: Text, at: Int, action: Text, energy: Int, data_size: Int }
+data Planned {
+  id: Int,
+  author: Text,
+  at: Int,
+  action: Text,
+  energy: Int,
+  data_size: Int,
+  sequence: Int? = none,
+}
+
 data Reading { outcome: Text, battery: Int, free: Int }
 
 data Model {
@@ -14,6 +23,7 @@ data Model {
   count: Int = 0,
   steps: List<Planned> = [],
   reports: Map<Int, Reading> = Map(),
+  draws_sequences: Bool,
 }
 
 // What the model shows: a line for each minute, and how short each step is of battery and memory.
@@ -21,13 +31,33 @@ data View { lines: Map<Text, Text> = Map(), shortfalls: Map<Int, (Int, Int)> = M
 
 fn clock(minute: Int) -> Text { "{minute / 60}:{minute % 60 / 10}{minute % 10}" }
 
+// The step, and the rest of its sequence.
+fn Model.whole(self, step: Planned) -> List<Planned> {
+  if step.sequence is none {
+    [step]
+  } else {
+    @steps.filter(other => other.sequence == step.sequence)
+  }
+}
+
+fn Model.sent_through(self) -> Int {
+  sent = @steps.filter(step => step.at <= @now + @delay).flat_map(step => @whole(step))
+  max(@now + @delay, sent.map(step => step.at).max() else 0)
+}
+
+fn label_of(step: Planned) -> Text {
+  sequence = step.sequence.map(number => " sequence={number}") else ""
+  " step={step.id}{sequence} by={step.author} action={step.action}"
+}
+
 fn Model.view(self) -> View {
   var view = View {}, battery = 1000, free = 2000, levels_now = "", stuck = 0, fixable = 0
+  sent_through = @sent_through()
   for minute in 0..=max(@now, @steps.map(step => step.at).max() else 0) {
     battery = min(battery + 2, 1000)
     free = min(free + 5, 2000)
     planned = @steps.first_where(step => step.at == minute)
-    label = planned.map(step => " step={step.id} by={step.author} action={step.action}") else ""
+    label = planned.map(step => label_of(step)) else ""
     if minute + @delay <= @now and @reports.get(minute) is some(report) {
       battery = report.battery
       free = report.free
@@ -42,7 +72,7 @@ fn Model.view(self) -> View {
       var troubles = List<Str>()
       if short.0 > 0 { troubles.push("battery") }
       if short.1 > 0 { troubles.push("memory") }
-      is_sent = minute <= @now + @delay
+      is_sent = minute <= sent_through
       if minute > @now and not troubles.is_empty() {
         if is_sent { stuck += 1 } else { fixable += 1 }
       }
@@ -56,20 +86,25 @@ fn Model.view(self) -> View {
   }
 
   view.lines["NOW"] =
-    "{clock(@now)} speed={@speed} delay={clock(@delay)} sent-through={clock(@now + @delay)}"
+    "{clock(@now)} speed={@speed} delay={clock(@delay)} sent-through={clock(sent_through)}"
       + " predicted {levels_now}"
       + (if stuck + fixable == 0 { "" } else { " trouble-sent={stuck} trouble-editable={fixable}" })
   view
 }
 
-// Puts a step on the plan, in place of any that has its id. This and the methods below return "OK"
-// or the first word of the refusal.
-fn Model.place(edit self, step: Planned) -> Text {
-  others = @steps.filter(other => other.id != step.id)
-  if step.at <= @now + @delay { return "too-late" }
-  if others.any(other => other.at == step.at) { return "taken" }
+// Puts a step or a sequence on the plan, in place of any steps that have its ids. This and the
+// methods below return "OK" or the first word of the refusal, and then any sequence that it names.
+fn Model.place(edit self, steps: [Planned]) -> Text {
+  others = @steps.filter(other => steps.all(step => step.id != other.id))
+  if steps[0].at <= @sent_through() { return "too-late" }
+  for minute in steps[0].at..=steps[steps.size - 1].at {
+    if others.any(other => other.at == minute) { return "taken" }
+    for earlier in others.filter(other => other.at < minute) {
+      if @whole(earlier).any(later => later.at > minute) { return "taken {@whole(earlier)[0].id}" }
+    }
+  }
 
-  edited = Model { ..self, steps: others + [step] }
+  edited = Model { ..self, steps: others + steps }
   before = @view()
   for id, (battery, memory) in edited.view().shortfalls {
     allowed = before.shortfalls.get(id) else (0, 0)
@@ -84,12 +119,15 @@ fn Model.place(edit self, step: Planned) -> Text {
 // With no destination, the step is dropped.
 fn Model.move(edit self, id: Int, to: Int?) -> Text {
   step = @steps.first_where(other => other.id == id) else return "missing"
-  if step.at <= @now + @delay { return "too-late" }
-  if to is some(at) { return @place(Planned { ..step, at }) }
+  whole = @whole(step)
+  if whole.any(part => part.at <= @now + @delay) { return "too-late" }
+  if to is some(at) {
+    return @place(whole.map(part => Planned { ..part, at: part.at + at - step.at }))
+  }
 
   // The server doesn't check a drop for new trouble, so there mustn't be any.
   before = @view().shortfalls
-  @steps.retain(other => other.id != id)
+  @steps.retain(other => not whole.has(other))
   for other, (battery, memory) in @view().shortfalls {
     expect battery <= before[other].0 and memory <= before[other].1
   }
@@ -133,16 +171,50 @@ fn draw_step(id: Int, author: Str, at: Int, edit rng: random.Rng) -> Planned {
   }
 }
 
+// Most of its steps are small turns, or few sequences would fit the battery.
+fn Model.try_sequence(edit self, author: Str, first: Int, edit rng: random.Rng) -> (Text, Text) {
+  number = @count + 1
+  var steps = List<Planned>(), items = List<Text>(), at = first
+  for id in number..number + 2 + rng.below([1, 4, 19][rng.below(3)]) {
+    if id > number and rng.below(3) == 0 {
+      wait = 1 + rng.below([3, 3, 10, 60][rng.below(4)])
+      items.push("wait {wait}")
+      at += wait
+    }
+
+    step = if rng.below(3) == 0 {
+      draw_step(id, author, at, edit rng)
+    } else {
+      Planned { id, author, at, action: "turn:3", energy: 1, data_size: 0 }
+    }
+
+    steps.push(Planned { ..step, sequence: number })
+    items.push(step.action.replace(":", " "))
+    at += 1
+  }
+
+  answer = @place(steps)
+  if answer == "OK" { @count += steps.size }
+  line = "SEQUENCE {clock(first)} {items.join(", ")}"
+  (line, if answer == "OK" { "OK {number}" } else { answer })
+}
+
 // Gives the model a random command of a planner's, and returns its line and the model's answer.
 fn Model.try_planning(edit self, author: Str, edit rng: random.Rng) -> (Text, Text) {
   soon = max(@now + @delay - 5 + rng.below(40), 0)
   recent_id = max(@count + 1 - rng.below(6), 1)
-  match rng.below(6) {
+  match rng.below(if @draws_sequences { 10 } else { 6 }) {
     0 => ("MOVE {recent_id} {clock(soon)}", @move(recent_id, soon))
     1 => ("DROP {recent_id}", @move(recent_id, none))
+    6 | 7 => @try_sequence(author, soon, edit rng)
+    8 | 9 => {  // A short move, which lands a sequence on its own minutes.
+      at = @steps.first_where(step => step.id == recent_id)?.at else soon
+      to = max(at - 3 + rng.below(7), 0)
+      ("MOVE {recent_id} {clock(to)}", @move(recent_id, to))
+    }
     else => {
       step = draw_step(@count + 1, author, soon, edit rng)
-      answer = @place(step)
+      answer = @place([step])
       if answer == "OK" { @count = step.id }
       line = "ADD {clock(soon)} {step.action.replace(":", " ")}"
       (line, if answer == "OK" { "OK {step.id}" } else { answer })
@@ -201,7 +273,10 @@ fn draw_member(edit rng: random.Rng) -> Member {
 
 fn answer_to(edit state: Timeline, member: Member, line: Str) -> Text {
   command = protocol.parse_command(line) else panic("{line} isn't a command")
-  run(edit state, member, command) catch e { "{e.explain().cut(' ').0}" }
+  run(edit state, member, command) catch e {
+    words = e.explain().words().map(word => "{word}")
+    if words[1] == "sequence" { "{words[0]} {words[2]}" } else { words[0] }
+  }
 }
 
 // A console, which knows only the updates that it has been sent.
@@ -222,8 +297,8 @@ fn Screen.refresh(edit self, state: Timeline) {
 }
 
 // Returns the first words of the answers that came up.
-fn rehearse(seed: u64, delay: timeline.Delay, length: Int) -> Set<Text> {
-  var rng = random.new(seed), model = Model { delay }, state = timeline.empty()
+fn rehearse(seed: u64, delay: timeline.Delay, length: Int, draws_sequences: Bool) -> Set<Text> {
+  var rng = random.new(seed), model = Model { delay, draws_sequences }, state = timeline.empty()
   var quick = Screen {}, slow = Screen {}, answers = Set<Text>()
   state.set_delay(delay)
   for turn in 0..length {
@@ -258,12 +333,16 @@ test "any rehearsal gets the model's answers, and consoles show what it does" (
   seed: u64,
   delay: ShortDelay,
 ) {
-  _ = rehearse(seed, delay, 80)
+  _ = rehearse(seed, delay, 80, draws_sequences: false)
+}
+
+test "so does any rehearsal with sequences" (seed: u64, delay: ShortDelay) {
+  _ = rehearse(seed, delay, 80, draws_sequences: true)
 }
 
 test "a long rehearsal agrees with the model on every kind of answer" {
   (seed, delay) = each((u64(1), 1), (u64(2), 7), (u64(3), 45))
-  expect rehearse(seed, delay, 700).keys().sorted() == [
+  expect rehearse(seed, delay, 700, each(false, true)).keys().sorted() == [
     "OK", "battery", "begun", "confirmed", "forbidden", "future", "memory", "missing", "outcome",
     "past", "taken", "too-late",
   ]
