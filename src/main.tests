@@ -790,3 +790,105 @@ test "the longest sequence fits on a line" {
       .starts_with("AT 9999:59 editable step=20 sequence=1 ")
   })
 }
+
+fn planned_rows() -> List<Text> { whole_timeline().filter(line => line.starts_with("AT")) }
+
+test "when a step races a sequence for one of its waiting minutes, only one of them is planned" {
+  with_server(() => {
+    (anns, bos) = simulate(
+      only: [],
+      () => tasks.all(
+        () => ask("ann", "SEQUENCE 1:00 turn 3, wait 3, turn 3"),
+        () => ask("bo", "ADD 1:02 sample"),
+      ),
+    )
+    if anns == "OK 1" {
+      expect bos == "ERR taken sequence 1 is waiting at 1:02"
+      expect batteries(planned_rows()) == ["1:00 editable 999", "1:04 editable 999"]
+    } else {
+      expect (anns, bos) == ("ERR taken there is already a step at 1:02", "OK 1")
+      expect batteries(planned_rows()) == ["1:02 editable 750"]
+    }
+  })
+}
+
+test "a sequence that two planners move as it's being sent stays whole" {
+  with_server(() => {
+    expect ask("ann", "SEQUENCE 1:00 turn 3, wait 3, turn 3") == "OK 1"
+    (anns, bos, _) = simulate(
+      only: [],
+      () => tasks.all(
+        () => ask("ann", "MOVE 1 2:00"),
+        () => ask("bo", "MOVE 2 3:04"),
+        () => ask("ivy", "SKIP 0:40"),
+      ),
+    )
+    rows = batteries(planned_rows())
+    if anns == "OK" {
+      expect bos == "OK"
+      expect ["2", "3"].any(hour => rows == ["{hour}:00 editable 999", "{hour}:04 editable 999"])
+    } else {
+      expect anns.starts_with("ERR too-late") and bos == anns
+      expect rows == ["1:00 sent 999", "1:04 sent 999"]
+    }
+  })
+}
+
+// The lines of a sequence of three turns, which begins on the hour.
+fn three_turns(id: Int, hour: Int) -> List<Text> {
+  [(id, "00"), (id + 1, "01"), (id + 2, "05")].map(((step, minute)) => {
+    "AT {hour}:{minute} editable step={step} sequence={id} by=ann action=turn:3"
+      + " predicted battery=999 free=2000"
+  })
+}
+
+// Sequence 1 begins at 1:00. If the command is carried out, it makes `update` and leaves `after`.
+fn check_sequence_under_faults(line: Str, update: [Text], after: [Text]) {
+  with_server(() => {
+    expect ask("ann", "SEQUENCE 1:00 turn 3, turn 3, wait 3, turn 3") == "OK 1"
+    _ = updates("bo")
+    (reply, shown) = simulate(() => tasks.all(() => ask("ann", line), () => updates("bo")))
+
+    // A NOW line ends an update. A connection that's cut off may be sent less.
+    end = shown.find_where(each => each.starts_with("NOW"))
+    if end is some(size) { expect shown[..size] == update }
+
+    rows = planned_rows()
+    if rows == after {
+      expect not reply.starts_with("ERR unsaved")
+    } else {
+      expect rows == three_turns(1, 1)
+      expect not reply.starts_with("OK") and not shown.any(each => update.has(each))
+    }
+  })
+}
+
+const first_sequence_gone: List<Text> = ["GONE 1:00", "GONE 1:01", "GONE 1:05"]
+
+test "whatever fails, a sequence is added whole or not at all" {
+  line = "SEQUENCE 2:00 turn 3, turn 3, wait 3, turn 3"
+  check_sequence_under_faults(line, three_turns(4, 2), three_turns(1, 1) + three_turns(4, 2))
+}
+
+test "whatever fails, a sequence is moved whole or not at all" {
+  moved = three_turns(1, 2)
+  check_sequence_under_faults("MOVE 2 2:01", first_sequence_gone + moved, moved)
+}
+
+test "whatever fails, a sequence is dropped whole or not at all" {
+  check_sequence_under_faults("DROP 3", first_sequence_gone, [])
+}
+
+test "a sequence is sent whole when one tick of the clock passes its first step" {
+  with_server(() => {
+    expect ask("ann", "SEQUENCE 1:00 turn 3, wait 60, turn 3") == "OK 1"
+    _ = updates("bo")
+    expect ask("ivy", "SPEED 3600") == "OK"
+    wait(1.5s)
+    expect updates("bo")[1..4] == [
+      "AT 1:00 sent step=1 sequence=1 by=ann action=turn:3 predicted battery=999 free=2000",
+      "AT 2:01 sent step=2 sequence=1 by=ann action=turn:3 predicted battery=999 free=2000",
+      "NOW 1:00 speed=3600 delay=0:20 sent-through=2:01 predicted battery=999 free=2000",
+    ]
+  })
+}
