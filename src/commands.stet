@@ -16,6 +16,7 @@ fn role_for(command: Command) -> Role {
 spec fn is_fair(state: Timeline, member: Member, command: Command) -> Bool {
   match (member.role, command) {
     (:planner, :add(at, action)) => state.can_add(member.name, at, action)
+    (:planner, :sequence(at, cues)) => state.can_add_sequence(member.name, at, cues)
     (:planner, :move(id, to)) => state.can_move(id, to)
     (:planner, :drop(id)) => state.can_drop(id)
     (:instructor, :report(at, report)) => state.can_report(at, report)
@@ -28,7 +29,7 @@ spec fn is_fair(state: Timeline, member: Member, command: Command) -> Bool {
 
 // Returns the reply.
 pub fn run(edit state: Timeline, member: Member, command: Command) -> Text {
-  claim if (old state).has_unique_ids() { succeeds == is_fair(old state, member, command) }
+  claim if (old state).is_valid() { succeeds == is_fair(old state, member, command) }
   claim if member.role is :planner { timeline.differs_only_in_plan(state, old state) }
   claim if member.role is :instructor { identical(state.steps, old state.steps) }
   claim if fails { identical(state, old state) }
@@ -56,7 +57,16 @@ pub fn run(edit state: Timeline, member: Member, command: Command) -> Text {
     state.steps.row(at) is some(step) and result == "OK {step.id}"
   }
 
+  claim if succeeds and command is :sequence(at, _) {
+    state.steps.row(at) is some(step) and step.sequence == step.id and result == "OK {step.id}"
+  }
+
   claim if succeeds and member.role is :planner { timeline.makes_no_trouble(old state, state) }
+
+  claim if succeeds and member.role is :planner {
+    timeline.is_orderly(old state, state)
+      and timeline.changes_only_after(old state, state, (old state).sent_through())
+  }
 
   // Filing a report that has yet to arrive changes nothing that a planner can see.
   claim if command is :report(at, _) and (old state).now - at < (old state).delay {

@@ -71,6 +71,9 @@ pub Timeline is saved_state.Stored {
       proved require if before.has_unique_ids() { after.has_unique_ids() }
       proved require reuses_no_id(before, after)
       proved require identical(after.steps, before.steps) or makes_no_trouble(before, after)
+      proved require if before.is_valid() { after.is_valid() }
+      proved require if before.is_valid() { keeps_sequences(before, after) }
+      proved require if before.is_valid() { recalls_no_step(before, after) }
     }
   }
 }
@@ -86,7 +89,39 @@ pub spec fn Timeline.has_unique_ids(self) -> Bool {
   }
 }
 
-pub proof fn new_timeline_has_unique_ids() { claim Timeline {}.has_unique_ids() }
+// Nor is any sequence split, or numbered with a number that's yet to be given out.
+pub spec fn Timeline.is_valid(self) -> Bool {
+  @has_unique_ids() and sequences.splits_none(@steps) and every at: Minute {
+    if @steps.row(at)?.sequence is some(sequence) { sequence < @next_id }
+  }
+}
+
+pub proof fn new_timeline_is_valid() { claim Timeline {}.is_valid() }
+
+// This covers a rehearsal that was saved before there were sequences.
+pub proof fn single_steps_are_valid(state: Timeline) {
+  require state.has_unique_ids(), every at: Minute { state.steps.row(at)?.sequence is none }
+
+  claim state.is_valid()
+}
+
+// A step that has been sent is still there, and still out of reach.
+spec fn recalls_no_step(before: Timeline, after: Timeline) -> Bool {
+  every at: Minute {
+    if before.steps.row(at) is some(step) and not before.can_reach(at) {
+      after.steps.row(at) == step and not after.can_reach(at)
+    }
+  }
+}
+
+// No sequence loses a step, gains one or changes its spacing.
+spec fn keeps_sequences(before: Timeline, after: Timeline) -> Bool {
+  sequences.keeps_each_whole(before.steps, after.steps) and every at: Minute {
+    if after.steps.row(at) is some(step) and step.sequence is some(sequence) {
+      step.id < before.next_id or sequence >= before.next_id
+    }
+  }
+}
 
 // Each step has a new number, or else was on the plan with the same number, author and action.
 spec fn reuses_no_id(before: Timeline, after: Timeline) -> Bool {
@@ -99,10 +134,20 @@ spec fn reuses_no_id(before: Timeline, after: Timeline) -> Bool {
 
 pub const database = saved_state.Database<Timeline>.new()
 
+// A command could still get there in time, and no sequence that has left holds it.
+pub spec fn Timeline.can_reach(self, at: Int) -> Bool {
+  at - @now > @delay and sequences.none_spans(@steps, @now + @delay, at)
+}
+
 // The last minute that a command can no longer reach. Part of the current minute has gone, so a
 // command that left now would arrive just after this one had begun. A sequence leaves as one
 // message, so its first step takes the rest with it.
 pub fn Timeline.sent_through(self) -> Int {
+  claim result >= @now + @delay
+  claim if sequences.splits_none(@steps) {
+    every minute: Minute { @can_reach(minute) == (minute > result) }
+  }
+
   at = Minute.of(@now + @delay) else return @now + @delay
   sequences.extend_to_end(@steps, at)
 }
@@ -149,9 +194,13 @@ pub fn Timeline.rows(self) -> List<Row> {
   claim every row in result {
     match row.status {
       :confirmed(report) => @has_heard_of(row.at) and @reports.row(row.at) == report
-      :sent(_) => not @has_heard_of(row.at) and row.at - @now <= @delay
+      :sent(_) => not @has_heard_of(row.at)
       :editable(_) => not @has_heard_of(row.at) and row.at - @now > @delay
     }
+  }
+
+  claim if sequences.splits_none(@steps) {
+    every row in result { (row.status is :editable(_)) == @can_reach(row.at) }
   }
 
   entries =
@@ -170,6 +219,21 @@ pub proof fn levels_match_budget(state: Timeline) {
     }
 
     quiet_until_now(state, rows)
+  }
+}
+
+// No console is shown a sequence that's partly editable.
+pub proof fn sequences_are_sent_whole(state: Timeline) {
+  require state.is_valid()
+
+  claim if state.rows() returns rows {
+    every a in rows {
+      every b in rows {
+        if a.step?.sequence is some(sequence) and b.step?.sequence == sequence {
+          (a.status is :editable(_)) == (b.status is :editable(_))
+        }
+      }
+    }
   }
 }
 
@@ -209,7 +273,7 @@ pub spec fn is_addition(
   }
 }
 
-// `after` has these steps at minutes that were free, and the other steps as they were.
+// `after` has this sequence, with the next numbers, and the other steps as they were.
 pub spec fn is_sequence_addition(
   before: Timeline,
   after: Timeline,
@@ -220,32 +284,43 @@ pub spec fn is_sequence_addition(
   sequences.is_insertion(before.steps, after.steps, at, cues, before.next_id, author)
 }
 
-// The step with this number has gone to a minute that no other had, and the rest are as they were.
+// The step with this number has gone to `to` and taken its sequence along, and the rest are as they
+// were.
 pub spec fn is_move(before: Timeline, after: Timeline, id: StepId, to: Minute) -> Bool {
   any from: Minute {
     before.steps.row(from)?.id == id
-      and (to == from or before.steps.row(to) is none)
-      and after.steps.row(to) == before.steps.row(from)
-      and (to == from or after.steps.row(from) is none)
-      and every minute: Minute {
-        minute == from or minute == to or after.steps.row(minute) == before.steps.row(minute)
-      }
+      and sequences.is_shift(before.steps, after.steps, from, to - from)
   }
 }
 
-// The step with this number is gone, and the rest are as they were.
+// The step with this number is gone with its sequence, and the rest are as they were.
 pub spec fn is_drop(before: Timeline, after: Timeline, id: StepId) -> Bool {
   any at: Minute {
-    before.steps.row(at)?.id == id and after.steps.row(at) is none and every minute: Minute {
-      minute == at or after.steps.row(minute) == before.steps.row(minute)
-    }
+    before.steps.row(at)?.id == id and sequences.is_removal(before.steps, after.steps, at)
   }
 }
 
-// The plan differs only at minutes that a command can reach, and makes no trouble.
+// The edit keeps the rules on numbers and sequences.
+pub spec fn is_orderly(before: Timeline, after: Timeline) -> Bool {
+  (if before.has_unique_ids() { after.has_unique_ids() })
+    and reuses_no_id(before, after)
+    and if before.is_valid() { after.is_valid() and keeps_sequences(before, after) }
+}
+
+pub spec fn changes_only_after(before: Timeline, after: Timeline, sent_through: Int) -> Bool {
+  every at: Minute {
+    at > sent_through or after.steps.row(at) == before.steps.row(at)
+  }
+}
+
+// The plan differs only at minutes that a command can reach, splits no sequence, and makes no
+// trouble.
 spec fn Timeline.allows(self, plan: Timeline) -> Bool {
-  is_in_time = every at: Minute { at - @now > @delay or plan.steps.row(at) == @steps.row(at) }
-  differs_only_in_plan(plan, self) and is_in_time and makes_no_trouble(self, plan)
+  is_in_time = every at: Minute { @can_reach(at) or plan.steps.row(at) == @steps.row(at) }
+  differs_only_in_plan(plan, self)
+    and is_in_time
+    and sequences.splits_none(plan.steps)
+    and makes_no_trouble(self, plan)
 }
 
 pub spec fn Timeline.can_add(self, author: Name, at: Minute, action: Action) -> Bool {
@@ -255,13 +330,20 @@ pub spec fn Timeline.can_add(self, author: Name, at: Minute, action: Action) -> 
   }
 }
 
+pub spec fn Timeline.can_add_sequence(self, author: Name, at: Minute, cues: Sequence) -> Bool {
+  opaque
+  @steps.size() + cues.size <= 2_000 and any plan: Timeline {
+    is_sequence_addition(self, plan, author, at, cues) and @allows(plan)
+  }
+}
+
 pub spec fn Timeline.can_move(self, id: StepId, to: Minute) -> Bool {
   opaque
-  to - @now > @delay and any plan: Timeline { is_move(self, plan, id, to) and @allows(plan) }
+  @can_reach(to) and any plan: Timeline { is_move(self, plan, id, to) and @allows(plan) }
 }
 
 pub spec fn Timeline.can_drop(self, id: StepId) -> Bool {
-  any at: Minute { @steps.row(at)?.id == id and at - @now > @delay }
+  any at: Minute { @steps.row(at)?.id == id and @can_reach(at) }
 }
 
 fn Timeline.check_reachable(self, at: Int) {
@@ -269,7 +351,7 @@ fn Timeline.check_reachable(self, at: Int) {
 }
 
 pub fn Timeline.add_step(edit self, author: Name, at: Minute, action: Action) -> StepId {
-  claim if (old self).has_unique_ids() { succeeds == (old self).can_add(author, at, action) }
+  claim if (old self).is_valid() { succeeds == (old self).can_add(author, at, action) }
   claim if succeeds {
     at > @now + @delay and @steps.row(at) == Step { id: result, author, action }
   }
@@ -280,6 +362,10 @@ pub fn Timeline.add_step(edit self, author: Name, at: Minute, action: Action) ->
 
   claim forecast.is_no_worse((old self).rows(), @rows())
   claim if forecast.is_safe((old self).rows()) { forecast.is_safe(@rows()) }
+  claim if succeeds {
+    is_orderly(old self, self) and changes_only_after(old self, self, (old self).sent_through())
+  }
+
   claim if fails { identical(self, old self) }
 
   // The new step is never in trouble itself, however bad the rest of the plan is.
@@ -289,6 +375,7 @@ pub fn Timeline.add_step(edit self, author: Name, at: Minute, action: Action) ->
     }
   }
 
+  proof addition_needs_room(self, author, at, action)
   @check_reachable(at)
   sequences.check_free(@steps, at, at)
   if @steps.size() >= max_steps { fail Refusal.full }
@@ -297,12 +384,37 @@ pub fn Timeline.add_step(edit self, author: Name, at: Minute, action: Action) ->
   var draft = copy self
   draft.steps.insert(at, step)
   draft.next_id += 1
+  prove is_addition(self, draft, author, at, action)
+  proof addition_is_orderly(self, draft, author, at, action)
   @adopt(draft)
   step.id
 }
 
 // Returns the sequence's number.
 pub fn Timeline.add_sequence(edit self, author: Name, at: Minute, cues: Sequence) -> StepId {
+  claim if (old self).is_valid() { succeeds == (old self).can_add_sequence(author, at, cues) }
+  claim if succeeds {
+    is_sequence_addition(old self, self, author, at, cues)
+      and result == old @next_id
+      and @next_id == result + cues.size
+  }
+
+  claim forecast.is_no_worse((old self).rows(), @rows())
+  claim if forecast.is_safe((old self).rows()) { forecast.is_safe(@rows()) }
+  claim if succeeds {
+    is_orderly(old self, self) and changes_only_after(old self, self, (old self).sent_through())
+  }
+
+  claim if fails { identical(self, old self) }
+
+  // None of the new steps is in trouble itself, however bad the rest of the plan is.
+  claim if succeeds and (old self).has_unique_ids() {
+    every minute: Minute {
+      if @steps.row(minute) is some(step) and step.id >= result { @is_safe_at(minute) }
+    }
+  }
+
+  proof sequence_needs_room(self, author, at, cues)
   @check_reachable(at)
   last = Minute.of(at + cues[cues.size - 1].offset) else fail Refusal.range
   sequences.check_free(@steps, at, last)
@@ -312,16 +424,22 @@ pub fn Timeline.add_sequence(edit self, author: Name, at: Minute, cues: Sequence
   var draft = copy self
   sequences.insert(edit draft.steps, at, cues, id, author)
   draft.next_id += cues.size
+  proof sequence_is_orderly(self, draft, author, at, cues)
+  proof sequence_has_one_outcome(self, draft, author, at, cues)
   @adopt(draft)
   id
 }
 
 // The rest of the step's sequence moves with it.
 pub fn Timeline.move_step(edit self, id: StepId, to: Minute) {
-  claim if (old self).has_unique_ids() { succeeds == (old self).can_move(id, to) }
+  claim if (old self).is_valid() { succeeds == (old self).can_move(id, to) }
   claim if succeeds { is_move(old self, self, id, to) }
   claim forecast.is_no_worse((old self).rows(), @rows())
   claim if forecast.is_safe((old self).rows()) { forecast.is_safe(@rows()) }
+  claim if succeeds {
+    is_orderly(old self, self) and changes_only_after(old self, self, (old self).sent_through())
+  }
+
   claim if fails { identical(self, old self) }
 
   from = @find_step(id)
@@ -330,23 +448,32 @@ pub fn Timeline.move_step(edit self, id: StepId, to: Minute) {
   @check_reachable(group[0] + to - from)
 
   var draft = copy self
-  draft.steps = sequences.shifted(@steps, group, to - from)
+  draft.steps = sequences.shifted(@steps, from, group, to - from)
+  proof move_is_orderly(self, draft, from, to - from)
+  prove changes_only_after(self, draft, min(group[0], group[0] + to - from) - 1)
+  proof move_has_one_outcome(self, draft, from, to - from)
   @adopt(draft)
 }
 
 // Its whole sequence goes too. Steps only use battery and memory up, so this can't make trouble.
 pub fn Timeline.drop_step(edit self, id: StepId) {
-  claim if (old self).has_unique_ids() { succeeds == (old self).can_drop(id) }
+  claim if (old self).is_valid() { succeeds == (old self).can_drop(id) }
   claim if succeeds { is_drop(old self, self, id) }
   claim makes_no_trouble(old self, self) by {
     fewer_steps_make_no_trouble(old self, old self, self)
   }
 
+  claim if succeeds {
+    is_orderly(old self, self) and changes_only_after(old self, self, (old self).sent_through())
+  }
+
   claim if fails { identical(self, old self) }
 
-  group = sequences.minutes_with(@steps, @find_step(id))
+  at = @find_step(id)
+  group = sequences.minutes_with(@steps, at)
   @check_reachable(group[0])
   @steps = sequences.without(@steps, group)
+  proof drop_is_orderly(old self, self, at)
 }
 
 // Returns its minute.
@@ -361,7 +488,10 @@ fn Timeline.find_step(self, id: StepId) -> Minute {
 
 // Takes on an edited plan, unless it makes new trouble.
 fn Timeline.adopt(edit self, take draft: Timeline) {
+  claim identical(self, if succeeds { old draft } else { old self })
   claim if succeeds { makes_no_trouble(old self, self) }
+  claim forecast.is_no_worse((old self).rows(), @rows())
+  claim if forecast.is_safe((old self).rows()) { forecast.is_safe(@rows()) }
 
   // It only refuses if no plan with the draft's steps would do.
   claim every plan: Timeline {

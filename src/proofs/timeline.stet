@@ -155,3 +155,112 @@ proof fn rows_repeat_no_step(state: Timeline) {
 
   if state.rows() returns rows { prove state.is_listed_by(rows) }
 }
+
+// ## Each kind of edit
+
+proof fn addition_needs_room(state: Timeline, author: Name, at: Minute, action: Action) {
+  claim every plan: Timeline {
+    if state.is_valid() and is_addition(state, plan, author, at, action) {
+      sequences.splits_none(plan.steps) == sequences.is_free(state.steps, at, at)
+    }
+  } by {
+    sequences.placement_splits_unless_free(state.steps, plan.steps, at, at)
+  }
+}
+
+proof fn addition_is_orderly(
+  before: Timeline,
+  after: Timeline,
+  author: Name,
+  at: Minute,
+  action: Action,
+) {
+  require is_addition(before, after, author, at, action), after.next_id == before.next_id + 1
+  require if before.is_valid() { sequences.splits_none(after.steps) }
+
+  claim is_orderly(before, after)
+}
+
+proof fn sequence_needs_room(state: Timeline, author: Name, at: Minute, cues: Sequence) {
+  spec last = at + cues[cues.size - 1].offset
+  claim every plan: Timeline {
+    if is_sequence_addition(state, plan, author, at, cues) {
+      last <= minutes.last_minute and plan.steps.row(at) != state.steps.row(at)
+    }
+  }
+
+  claim every plan: Timeline {
+    if state.is_valid() and is_sequence_addition(state, plan, author, at, cues) {
+      sequences.splits_none(plan.steps) == sequences.is_free(state.steps, at, last)
+    }
+  } by {
+    prove every cue in cues { at + cue.offset <= last }
+    sequences.placement_splits_unless_free(state.steps, plan.steps, at, last)
+  }
+}
+
+proof fn sequence_is_orderly(
+  before: Timeline,
+  after: Timeline,
+  author: Name,
+  at: Minute,
+  cues: Sequence,
+) {
+  require is_sequence_addition(before, after, author, at, cues),
+    after.next_id == before.next_id + cues.size
+  require if before.is_valid() { sequences.splits_none(after.steps) }
+
+  claim is_orderly(before, after)
+  claim changes_only_after(before, after, at - 1)
+}
+
+// So if the draft makes trouble, no other plan with this sequence could do better.
+proof fn sequence_has_one_outcome(
+  state: Timeline,
+  draft: Timeline,
+  author: Name,
+  at: Minute,
+  cues: Sequence,
+) {
+  require is_sequence_addition(state, draft, author, at, cues), differs_only_in_plan(draft, state)
+
+  claim every plan: Timeline {
+    if is_sequence_addition(state, plan, author, at, cues) and differs_only_in_plan(plan, state) {
+      has_no_more_steps(draft, plan)
+    }
+  }
+}
+
+proof fn move_has_one_outcome(state: Timeline, draft: Timeline, from: Minute, shift: Int) {
+  require sequences.is_shift(state.steps, draft.steps, from, shift),
+    differs_only_in_plan(draft, state)
+
+  claim every plan: Timeline {
+    if sequences.is_shift(state.steps, plan.steps, from, shift)
+        and differs_only_in_plan(plan, state) {
+      has_no_more_steps(draft, plan)
+    }
+  } by {
+    sequences.shifts_agree(state.steps, draft.steps, plan.steps, from, shift)
+  }
+}
+
+proof fn move_is_orderly(before: Timeline, after: Timeline, from: Minute, shift: Int) {
+  require before.steps.row(from) is not none, after.next_id == before.next_id
+  require sequences.is_shift(before.steps, after.steps, from, shift)
+  require if before.is_valid() { sequences.splits_none(after.steps) }
+
+  claim is_orderly(before, after)
+
+  if before.is_valid() {
+    sequences.shift_keeps_each_whole(before.steps, after.steps, from, shift)
+  }
+}
+
+proof fn drop_is_orderly(before: Timeline, after: Timeline, at: Minute) {
+  require sequences.is_removal(before.steps, after.steps, at), after.next_id == before.next_id
+
+  claim is_orderly(before, after)
+
+  if before.is_valid() { sequences.removal_splits_none(before.steps, after.steps, at) }
+}
