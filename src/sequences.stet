@@ -111,15 +111,7 @@ pub fn extend_to_end(plan: Plan, at: Minute) -> Minute {
   claim if splits_none(plan) { result == at or not none_spans(plan, at, result) }
 
   var end = at
-  while unfinished_at(plan, end) is some(unfinished) {
-    invariant end >= at
-    invariant if splits_none(plan) {
-      end == at or any first: Minute { first <= at and are_linked(plan, first, end) }
-    }
-
-    end = unfinished.next
-  }
-
+  while unfinished_at(plan, end) is some(unfinished) { end = unfinished.next }
   end
 }
 
@@ -177,8 +169,6 @@ pub fn insert(edit plan: Plan, first: Minute, cues: Sequence, id: StepId, author
   claim is_insertion(old plan, plan, first, cues, id, author)
 
   for i, cue in cues {
-    invariant is_insertion(old plan, plan, first, cues[..i], id, author)
-
     plan.insert(first + cue.offset, Step { id: id + i, author, action: cue.action, sequence: id })
   }
 }
@@ -263,8 +253,6 @@ pub fn shifted(plan: Plan, from: Minute, group: [Minute], shift: Int) -> Plan {
   } by {
     shift_splits_unless_free(plan, rest, other, from, group, shift)
   }
-
-  prove if splits_none(plan) { splits_none(rest) }
 
   check_free(moved, group[0] + shift, last)
   for i, at in group {

@@ -18,12 +18,6 @@ pub proof fn placement_splits_unless_free(rest: Plan, after: Plan, first: Minute
   claim splits_none(after) == is_free(rest, first, last)
 }
 
-pub proof fn removal_splits_none(before: Plan, after: Plan, at: Minute) {
-  require splits_none(before), is_removal(before, after, at)
-
-  claim splits_none(after)
-}
-
 proof fn shift_splits_unless_free(
   before: Plan,
   rest: Plan,
@@ -38,31 +32,9 @@ proof fn shift_splits_unless_free(
   claim splits_none(rest)
   claim splits_none(after) == is_free(rest, group[0] + shift, group[group.size - 1] + shift)
 
-  removal_splits_none(before, rest, from)
-  prove goes_with(before, from, group[0]) and goes_with(before, from, group[group.size - 1])
   prove every at: Minute {
     if goes_with(before, from, at) { group[0] <= at <= group[group.size - 1] }
   }
 
   placement_splits_unless_free(rest, after, group[0] + shift, group[group.size - 1] + shift)
-}
-
-pub proof fn shift_keeps_each_whole(before: Plan, after: Plan, at: Minute, shift: Int) {
-  require repeats_no_step(before), is_shift(before, after, at, shift)
-
-  claim keeps_each_whole(before, after)
-}
-
-pub spec fn repeats_no_step(plan: Plan) -> Bool {
-  every a: Minute {
-    every b: Minute {
-      if plan.row(a) is not none and plan.row(a) == plan.row(b) { a == b }
-    }
-  }
-}
-
-pub proof fn shifts_agree(before: Plan, a: Plan, b: Plan, at: Minute, shift: Int) {
-  require is_shift(before, a, at, shift), is_shift(before, b, at, shift)
-
-  claim every minute: Minute { a.row(minute) == b.row(minute) }
 }

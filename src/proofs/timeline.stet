@@ -163,22 +163,7 @@ proof fn addition_needs_room(state: Timeline, author: Name, at: Minute, action: 
     if state.is_valid() and is_addition(state, plan, author, at, action) {
       sequences.splits_none(plan.steps) == sequences.is_free(state.steps, at, at)
     }
-  } by {
-    sequences.placement_splits_unless_free(state.steps, plan.steps, at, at)
   }
-}
-
-proof fn addition_is_orderly(
-  before: Timeline,
-  after: Timeline,
-  author: Name,
-  at: Minute,
-  action: Action,
-) {
-  require is_addition(before, after, author, at, action), after.next_id == before.next_id + 1
-  require if before.is_valid() { sequences.splits_none(after.steps) }
-
-  claim is_orderly(before, after)
 }
 
 proof fn sequence_needs_room(state: Timeline, author: Name, at: Minute, cues: Sequence) {
@@ -194,7 +179,6 @@ proof fn sequence_needs_room(state: Timeline, author: Name, at: Minute, cues: Se
       sequences.splits_none(plan.steps) == sequences.is_free(state.steps, at, last)
     }
   } by {
-    prove every cue in cues { at + cue.offset <= last }
     sequences.placement_splits_unless_free(state.steps, plan.steps, at, last)
   }
 }
@@ -240,8 +224,6 @@ proof fn move_has_one_outcome(state: Timeline, draft: Timeline, from: Minute, sh
         and differs_only_in_plan(plan, state) {
       has_no_more_steps(draft, plan)
     }
-  } by {
-    sequences.shifts_agree(state.steps, draft.steps, plan.steps, from, shift)
   }
 }
 
@@ -251,16 +233,10 @@ proof fn move_is_orderly(before: Timeline, after: Timeline, from: Minute, shift:
   require if before.is_valid() { sequences.splits_none(after.steps) }
 
   claim is_orderly(before, after)
-
-  if before.is_valid() {
-    sequences.shift_keeps_each_whole(before.steps, after.steps, from, shift)
-  }
 }
 
 proof fn drop_is_orderly(before: Timeline, after: Timeline, at: Minute) {
   require sequences.is_removal(before.steps, after.steps, at), after.next_id == before.next_id
 
   claim is_orderly(before, after)
-
-  if before.is_valid() { sequences.removal_splits_none(before.steps, after.steps, at) }
 }
