@@ -33,6 +33,8 @@ pub fn replies_agree(
     timeline.same_rows(x, y)
   }
 
+  // Without this step the proof needs the longer search.
+  prove identical(a.steps, b.steps) and a.sent_through() == b.sent_through()
   first = answer(edit a, member, command)
   second = answer(edit b, member, command)
   proof_only(first == second and timeline.look_the_same(a, b))
