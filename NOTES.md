@@ -31,7 +31,7 @@ None.
   no other step is left shorter than it was.
 - A step in trouble may be moved to a minute where it's still in trouble, but no deeper.
 - An edit of a sequence is judged only by the finished plan, and each step against its own old
-  shortfall. So a move that helps three steps and leaves the fourth shorter is refused.
+  shortfall. So a move that helps three steps and puts the fourth deeper in trouble is refused.
 - `taken` is about the earliest minute that clashes. It names the sequence if that's a waiting minute.
 - A `MOVE` that would make a sequence begin before 0:00 is `too-late`.
 - Predictions assume that every step runs in full, even one in trouble, so a level may be negative.
@@ -57,6 +57,8 @@ None.
 - A rehearsal holds 2,000 steps, sent ones included, and 4,000 reports. A line may have 512 bytes.
 - No room is kept for a step's report. `idle` reports count toward the 4,000, and once that's
   reached, no other step can be confirmed.
+- A rehearsal that was saved before sequences still opens. Once one has had a sequence, a build from
+  before them may refuse it.
 - A name is 1 to 32 ASCII letters, digits, `-` or `_`. The server exits with 2 if one isn't, or if no
   instructor is named, or one who has no token.
 - A connection has 60 seconds to sign in, and one try. After that it may stay silent for ever, a

@@ -46,6 +46,32 @@ sees her second attempt get into trouble, and puts it off until the battery has 
     AT 2:30 editable step=2 by=ann action=sample predicted battery=310 free=1600
     NOW 0:50 speed=0 delay=0:20 sent-through=1:10 predicted battery=360 free=2000
 
+## Sequences
+
+A sampling attempt takes several steps, which can be planned as one sequence. In a new rehearsal:
+
+    > SEQUENCE 1:28 turn 90, photo 20, wait 2, sample, turn -90
+    OK 1
+    AT 1:28 editable step=1 sequence=1 by=ann action=turn:90 predicted battery=970 free=2000
+    AT 1:29 editable step=2 sequence=1 by=ann action=photo:20 predicted battery=932 free=1600
+    AT 1:32 editable step=3 sequence=1 by=ann action=sample predicted battery=688 free=1215
+    AT 1:33 editable step=4 sequence=1 by=ann action=turn:-90 predicted battery=660 free=1220
+    NOW 0:00 speed=0 delay=0:20 sent-through=0:20 predicted battery=1000 free=2000
+    > ADD 1:30 photo 1
+    ERR taken sequence 1 is waiting at 1:30
+
+- A sequence has 2 to 20 steps, which get the next numbers. The first is also the sequence's. Each
+  step takes a minute, and one `wait` of 1 to 60 minutes may stand between two steps. Spaces around
+  the commas are optional.
+- Its minutes are its own, from its first step to its last. Nothing else can go in them, and it can't
+  be placed around another step.
+- `MOVE` and `DROP` take any of its steps, and act on all of it. Here `MOVE 3 2:00` would put the
+  sample at 2:00, and so the first turn at 1:56. Only the finished plan is checked for trouble.
+- **It leaves as one message.** When the clock plus the delay reaches its first step, all of its steps
+  are sent, and a step that fails doesn't cancel the rest. **To decide halfway, use two sequences,**
+  such as one that turns and photographs, and a later one that samples and turns back.
+- Each minute is still reported by itself. A waiting minute is `idle`, and has no line until then.
+
 ## The spacecraft
 
 It starts with a full battery of 1,000 Wh, of which 300 are the reserve, and 2,000 MB of free memory.
@@ -64,9 +90,10 @@ case, and each gets one reply, which is `OK` or `ERR word explanation`.
 
 | Who | Command | What it does | Its `ERR` words |
 |-|-|-|-|
-| Planner | `ADD TIME STEP` | Adds a step, and replies with its number | `too-late` `taken` `battery` `memory` `full` |
-| Planner | `MOVE NUMBER TIME` | Moves a step | `missing` `too-late` `taken` `battery` `memory` |
-| Planner | `DROP NUMBER` | Removes a step | `missing` `too-late` |
+| Planner | `ADD TIME STEP` | Adds a step, and replies with its number | `too-late` `taken` `full` `battery` `memory` |
+| Planner | `SEQUENCE TIME ITEM, ITEM, …` | Adds a sequence, and replies with its number. An item is a step or `wait MINUTES` | `too-late` `range` `taken` `full` `battery` `memory` |
+| Planner | `MOVE NUMBER TIME` | Moves a step, with the rest of its sequence | `missing` `too-late` `range` `taken` `battery` `memory` |
+| Planner | `DROP NUMBER` | Removes a step, with the rest of its sequence | `missing` `too-late` |
 | Instructor | `REPORT TIME OUTCOME BATTERY FREE` | Says how a minute really ended. `OUTCOME` is `done` or `failed`, or `idle` if it had no step | `future` `confirmed` `outcome` `full` |
 | Instructor | `SPEED N` | Runs the clock at `N` times real time, up to 3600. It starts at 0, which holds it | |
 | Instructor | `SKIP TIME` | Moves the clock forward to that time | `past` |
@@ -75,9 +102,13 @@ case, and each gets one reply, which is `OK` or `ERR word explanation`.
 Any command may also get `syntax`, `forbidden`, or if the disk fails, `unsaved` or `unsure`. After
 `unsure` or no reply it may have been saved, so look at the timeline. Other errors change nothing.
 
-A step is **editable** while its time is later than the clock plus the delay, and **sent** from then
-on. A report arrives one delay after its minute, and only then is that minute **confirmed**. Until
-then nobody is shown it, and the instructor can replace it.
+An edit gets the first of its words that applies, except that `battery` or `memory` is for the
+earliest step in new trouble. `range` means that a sequence would end after 9999:59.
+
+A step is **editable** while its time is later than `sent-through`, and **sent** from then on. That's
+the clock plus the delay, or the last minute of a sequence that has been sent, if that's later. A
+report arrives one delay after its minute, and only then is that minute **confirmed**. Until then
+nobody is shown it, and the instructor can replace it.
 
 A console is sent the whole timeline when it signs in, and then whatever changes:
 
@@ -92,22 +123,27 @@ A console is sent the whole timeline when it signs in, and then whatever changes
 
 These hold for every change that's saved, including those of any command that's added later:
 
-- No change adds, moves or drops a step at a minute that a command can't reach. The clock never goes
-  back, and the delay can't change under a step, so a sent step stays sent.
+- No change adds, moves or drops a step at a minute that a command can't reach, which includes every
+  minute of a sequence that has been sent. The clock never goes back, and the delay can't change
+  under a step.
 - No report is filed before its minute, changed once it has arrived, or ever removed.
 - No change to the plan leaves a step below the reserve or over the memory, unless that step was
-  already at least as short. For `ADD` and `MOVE`, this holds because the edited plan is checked on
-  every call. A `DROP` is proved to need no check.
-- No two steps share a number, no number is used again, and a step keeps its author and its action.
+  already at least as short. For `ADD`, `SEQUENCE` and `MOVE`, this holds because the edited plan is
+  checked on every call. A `DROP` is proved to need no check.
+- No two steps share a number, no number is used again, and a step keeps its author, its action and
+  its sequence. A sent step stays sent.
+- A sequence never has another step among its own, and never gains a step. If any of its steps is
+  still planned after a change, they all are, in the same order and spacing.
 
 These hold for today's commands:
 
 - A command is accepted exactly when it's fair. For an edit, that means that it's from a planner, is
-  in time, finds its step or a free minute, fits in the timeline, and makes no new trouble. A new
-  step is never in trouble itself, even in a plan that is.
-- An accepted command does what it says: an edit leaves the other steps alone, `ADD` replies with its
-  step's number, and a report is kept as it was given. The time, the speed and the delay are each
-  changed by no command but their own. A refused command changes nothing.
+  in time, finds its step or free minutes, splits no sequence, fits in the timeline, and makes no new
+  trouble. A new step is never in trouble itself, even in a plan that is.
+- An accepted command does what it says: an edit adds, moves or drops all of a sequence and leaves the
+  other steps alone, `ADD` and `SEQUENCE` reply with the new number, and a report is kept as it was
+  given. The time, the speed and the delay are each changed by no command but their own. A refused
+  command changes nothing.
 - A planner's command changes only the plan, and an instructor's never changes the steps. A tick of
   the clock changes neither steps nor reports. It never moves a clock that's held, or whose time or
   speed has changed since the tick was counted.
@@ -116,7 +152,7 @@ These hold for the timeline that the server works out for consoles:
 
 - The timeline has a row for each step and each report that has arrived, and no others. A row is
   confirmed exactly when its report has arrived, and then holds just what was reported. The others
-  are editable exactly when a command can reach them.
+  are editable exactly when a command can reach them, and either all of a sequence's are or none is.
 - The levels that are worked out for each row, and for the current minute, are what you get by
   applying the numbers under "The spacecraft" a minute at a time, from the last report that has
   arrived for that minute or an earlier one.
@@ -135,11 +171,13 @@ These hold for the timeline that the server works out for consoles:
 
 ### What's only tested
 
-Parsing, sign-in and the roles that it gives, a connection's time limits, the pace of the running
-clock, the text of the lines (including the `trouble=` marks and the `NOW` line's counts), that
-consoles stay in step, and that nothing acknowledged or shown is lost in a crash.
+Parsing (including how waits space a sequence's steps), which refusal is given, sign-in and the roles
+that it gives, a connection's time limits, the pace of the running clock, the text of the lines
+(including the `trouble=` marks and the `NOW` line's counts), that consoles stay in step, that nothing
+acknowledged or shown is lost in a crash, and that no update or crash leaves part of an edit.
 
-The tests compare random rehearsals with an independent model, with delays of up to 90 minutes, two
-planners, two instructors, a running clock and commands from the wrong role. They compare the clock
-with a perfect one, under random speeds and skips. They also simulate races and disk faults, and run
-the built server with a full timeline and 100 consoles.
+The tests compare random rehearsals with an independent model, with and without sequences, with
+delays of up to 90 minutes, two planners, two instructors, a running clock and commands from the
+wrong role. They compare the clock with a perfect one, under random speeds and skips. They also
+simulate races and disk faults, run the built server with a full timeline and 100 consoles, and open
+a rehearsal that was saved before there were sequences.
