@@ -1,7 +1,13 @@
 # Notes
 
 ## Open questions for the owner
-None.
+1. Should a `DELAY` be refused if it would make a sent step editable again? The ticket has it get `OK`,
+   with `sent-through` worked out afresh, but that would break rule 1. For now it's `ERR sent`. So after
+   a mistyped `DELAY 20:00` sends a step at 10:00, the delay can only come down as the clock nears that
+   step. The other way is to accept it, and hold `sent-through` at the last step that was sent.
+2. Should a `DELAY` be refused if it would put a confirmed report back on its way? That would hide the
+   report and let it be replaced, against rule 2. For now it's `ERR confirmed`, until the clock has
+   moved on far enough. The other way is to accept it, and exempt the reports that have arrived.
 
 ## Rules that must always hold
 1. Nobody adds, moves or drops a step at a moment that a command can no longer reach, and a step
@@ -22,6 +28,8 @@ None.
 11. A sequence is added, moved or dropped whole or not at all. No update shows part of such a
     change, and no crash keeps part of one.
 12. Every rule that holds for single steps holds with sequences.
+13. A change of delay adds, moves and drops no step, and leaves the time and the speed as they were.
+14. Every console is shown a new delay, and once it's acknowledged, a crash doesn't lose it.
 
 ## Other rules
 - The battery, the memory and the cost of each step are README.md's invented numbers. Sunlight
@@ -42,18 +50,25 @@ None.
   `sent` until each has its own report.
 - A report sets off at the start of its minute, though it gives the levels at the end. With a delay
   of 0:20, the report for 0:30 arrives at 0:50.
+- Rules 1 and 3 go by the delay that's in force, which an instructor may change at any time. A shorter
+  one reopens the empty minutes that it brings within reach, and confirms at once any report that it
+  makes due. A longer one sends at once the steps that it puts out of reach, and holds back the reports
+  that are on their way, which can be replaced for that much longer.
+- A `DELAY` is refused only if it would make a sent step editable, or a confirmed minute unconfirmed.
+  The refusal gives the nearest delay that would be accepted. A report on its way never causes one.
 - Reports may be filed in any order. One for an earlier minute never overrides a later one.
 - Replies aren't slowed to hide a save, so a planner who times them can tell that a report was
   filed, though not what it holds.
 - Only an instructor moves the clock, and can hold it, run it or skip ahead.
-- An instructor's command can't be undone, and the server doesn't ask first. A mistyped `SKIP` sends
-  steps for good, and a report that's filed after its arrival time is confirmed at once.
+- An instructor's command can't be undone, and the server doesn't ask first. A mistyped `SKIP` or
+  `DELAY` sends steps and confirms reports for good, and a report that's filed after its arrival time
+  is confirmed at once.
 - Mission time stands still while the server is down or can't save, and then goes on at the same
   speed. It falls behind while a save takes over a second, and doesn't catch up. The machine's date
   doesn't affect it. It stops at 9999:59, where its next move sets the speed to 0.
 - The clock moves once a real second, and is never ahead of the speed that was set. A change of speed
   drops the part of a real second that had gone, and keeps the part of a mission minute. A `SKIP` to
-  a later minute, or a restart, begins its minute afresh.
+  a later minute, or a restart, begins its minute afresh. A `DELAY` drops no part of either.
 - A rehearsal holds 2,000 steps, sent ones included, and 4,000 reports. A line may have 512 bytes.
 - No room is kept for a step's report. `idle` reports count toward the 4,000, and once that's
   reached, no other step can be confirmed.
