@@ -20,7 +20,7 @@ spec fn is_fair(state: Timeline, member: Member, command: Command) -> Bool {
     (:planner, :move(id, to)) => state.can_move(id, to)
     (:planner, :drop(id)) => state.can_drop(id)
     (:instructor, :report(at, report)) => state.can_report(at, report)
-    (:instructor, :delay(_)) => state.now == 0 and state.steps.size() == 0
+    (:instructor, :delay(delay)) => state.can_set_delay(delay)
     (:instructor, :speed(_)) => true
     (:instructor, :skip(to)) => to >= state.now
     else => false

@@ -144,7 +144,12 @@ fn Model.report(edit self, at: Int, reading: Reading) -> Text {
 }
 
 fn Model.set_delay(edit self, delay: Int) -> Text {
-  if @now != 0 or not @steps.is_empty() { return "begun" }
+  after = Model { ..self, delay }.view().lines
+  for at, line in @view().lines {
+    if line.starts_with("sent") and after[at].starts_with("editable") { return "sent" }
+    if line.starts_with("confirmed") and after.get(at) != line { return "confirmed" }
+  }
+
   @delay = delay
   "OK"
 }
@@ -169,6 +174,18 @@ fn draw_step(id: Int, author: Str, at: Int, edit rng: random.Rng) -> Planned {
     }
     else => Planned { id, author, at, action: "sample", energy: 250, data_size: 400 }
   }
+}
+
+// Most are close to one that only just keeps the last step sent, or the last report confirmed.
+fn Model.draw_delay(self, edit rng: random.Rng) -> Int {
+  margin = match rng.below(3) {
+    0 => @steps.map(step => step.at - @now).filter(lead => 0 < lead <= @delay).max()
+    1 => @reports.keys().map(at => @now - at).filter(age => @delay <= age <= 90).min()
+    else => none
+  }
+
+  edge = margin else return 1 + rng.below(30)
+  max(edge - 1 + rng.below(3), 1)
 }
 
 // Most of its steps are small turns, or few sequences would fit the battery.
@@ -224,9 +241,9 @@ fn Model.try_planning(edit self, author: Str, edit rng: random.Rng) -> (Text, Te
 
 // The same, for an instructor's.
 fn Model.try_instructing(edit self, edit rng: random.Rng) -> (Text, Text) {
-  match rng.below(10) {
-    0 => {
-      delay = 1 + rng.below(30)
+  match rng.below(11) {
+    0 | 10 => {
+      delay = @draw_delay(edit rng)
       ("DELAY {clock(delay)}", @set_delay(delay))
     }
     1 => {
@@ -287,6 +304,13 @@ fn Screen.refresh(edit self, state: Timeline) {
   if update.lines().last() is some(last) { expect last.starts_with("NOW") }
   for line in update.lines() {
     words = line.words().list()
+
+    // Whatever the model says, a console is never told to take back what was sent or confirmed.
+    if words[0] != "NOW" and @lines.get(words[1]) is some(shown) {
+      expect not shown.starts_with("confirmed")
+      if shown.starts_with("sent") { expect words[0] == "AT" and words[2] != "editable" }
+    }
+
     match words {
       ["AT", at, ..] => @lines[at] = words[2..].join(" ")
       ["GONE", at] => _ = @lines.swap_remove(at) else panic("{at} wasn't there")
@@ -296,7 +320,7 @@ fn Screen.refresh(edit self, state: Timeline) {
   }
 }
 
-// Returns the first words of the answers that came up.
+// Returns the first words of the answers that came up, with those to a DELAY marked.
 fn rehearse(seed: u64, delay: timeline.Delay, length: Int, draws_sequences: Bool) -> Set<Text> {
   var rng = random.new(seed), model = Model { delay, draws_sequences }, state = timeline.empty()
   var quick = Screen {}, slow = Screen {}, answers = Set<Text>()
@@ -310,7 +334,9 @@ fn rehearse(seed: u64, delay: timeline.Delay, length: Int, draws_sequences: Bool
       member = draw_member(edit rng)
       (line, expected) = model.try_something(member, edit rng)
       expect (line, answer_to(edit state, member, line)) == (line, expected)
-      answers.add(expected.cut(' ').0)
+      answers.add(
+        if line.starts_with("DELAY") { "DELAY {expected}" } else { "{expected.cut(' ').0}" }
+      )
     }
 
     expect timeline.finish_change(before, edit state)
@@ -343,7 +369,7 @@ test "so does any rehearsal with sequences" (seed: u64, delay: ShortDelay) {
 test "a long rehearsal agrees with the model on every kind of answer" {
   (seed, delay) = each((u64(1), 1), (u64(2), 7), (u64(3), 45))
   expect rehearse(seed, delay, 700, each(false, true)).keys().sorted() == [
-    "OK", "battery", "begun", "confirmed", "forbidden", "future", "memory", "missing", "outcome",
-    "past", "taken", "too-late",
+    "DELAY OK", "DELAY confirmed", "DELAY forbidden", "DELAY sent", "OK", "battery", "confirmed",
+    "forbidden", "future", "memory", "missing", "outcome", "past", "taken", "too-late",
   ]
 }

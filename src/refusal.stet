@@ -14,7 +14,8 @@ pub type Refusal =
   | future(now: Minute)
   | confirmed(at: Minute)
   | outcome(at: Minute, has_step: Bool)
-  | begun
+  | would_recall(at: Minute, shortest_delay: Int)
+  | would_unconfirm(at: Minute, longest_delay: Int)
   | past(now: Minute)
   | full
 
@@ -36,7 +37,11 @@ pub fn Refusal.explain(self) -> Text {
     :confirmed(at) => "confirmed the report for {minutes.format(at)} has already arrived"
     :outcome(at, true) => "outcome the step at {minutes.format(at)} is either done or failed"
     :outcome(at, false) => "outcome there is no step at {minutes.format(at)}, so say idle"
-    :begun => "begun the delay can only be set at 0:00, on an empty timeline"
+    :would_recall(at, shortest_delay) => "sent the step at {minutes.format(at)} has already left,"
+      + " so for now the delay has to be at least {minutes.format(shortest_delay)}"
+    :would_unconfirm(at, longest_delay) =>
+      "confirmed the report for {minutes.format(at)} has already arrived,"
+        + " so for now the delay can be at most {minutes.format(longest_delay)}"
     :past(now) => "past the clock is already at {minutes.format(now)}"
     :full => "full the timeline has no room for more"
   }

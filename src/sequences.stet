@@ -86,7 +86,7 @@ fn unfinished_at(plan: Plan, at: Minute) -> Unfinished? {
   if plan.get(next)?.sequence == sequence { Unfinished { sequence, next } } else { none }
 }
 
-fn latest_by(plan: Plan, at: Minute) -> Minute? {
+pub fn latest_by(plan: Plan, at: Minute) -> Minute? {
   claim if result is some(found) { found <= at and plan.row(found) is not none }
   claim every other: Minute {
     if other <= at and plan.row(other) is not none { result is some(found) and found >= other }

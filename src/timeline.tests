@@ -65,13 +65,64 @@ test "a step is sent at the last minute that its command could leave" {
   expect state.skip_to(39) fails :past(40)
 }
 
-test "the delay is fixed once there's a step or the clock has moved" {
+test "the delay can change once there's a step or the clock has moved, and edits go by it" {
   var state = Timeline {}, planned = timeline_with([(60, :sample)])
   state.set_delay(90)
   expect state.add_step("ann", 90, :sample) fails :too_late(90)
   state.skip_to(1)
-  expect state.set_delay(5) fails :begun
-  expect planned.set_delay(5) fails :begun
+  state.set_delay(5)
+  expect state.add_step("ann", 6, :sample) fails :too_late(6)
+  expect state.add_step("ann", 7, :sample) == 1
+
+  planned.set_delay(60)
+  expect planned.drop_step(1) fails :too_late(60)
+}
+
+test "a shorter delay is refused for as long as it would make a sent step editable" {
+  var state = timeline_with([(50, :sample), (55, :sample), (70, :turn(1))])
+  state.skip_to(40)
+  expect state.set_delay(each(1, 14)) fails :would_recall(55, 15)
+  expect state.delay == 20
+  state.set_delay(15)
+  state.skip_to(54)
+  state.set_delay(1)
+  expect state.rows().map(row => row.status is :editable(_)) == [false, false, true]
+}
+
+test "a longer delay is refused for as long as it would unconfirm a report" {
+  var state = Timeline {}
+  state.skip_to(35)
+  for at in [0, 10, 16] { state.file_report(at, reading(:idle, at, 0)) }
+  expect state.set_delay(each(26, 36, minutes.last_minute)) fails :would_unconfirm(10, 25)
+  expect state.delay == 20
+  state.set_delay(25)
+  state.skip_to(36)
+  state.set_delay(26)
+  expect state.levels() == [(0, 0), (10, 0)]
+}
+
+test "a report on its way is held back by a longer delay, and brought in by a shorter one" {
+  var state = Timeline {}
+  state.skip_to(19)
+  state.file_report(0, reading(:idle, 1, 1))
+  state.set_delay(40)
+  state.skip_to(30)
+  state.file_report(0, reading(:idle, 2, 2))
+  state.set_delay(31)
+  expect state.rows().is_empty()
+
+  state.set_delay(each(1, 30))
+  expect state.levels() == [(2, 2)]
+  expect state.set_delay(31) fails :would_unconfirm(0, 30)
+}
+
+test "the longest delay sends even a step at the last minute, for good" {
+  var state = timeline_with([(minutes.last_minute, :sample)])
+  state.skip_to(each(0, 1, minutes.last_minute - 21))
+  state.set_delay(minutes.last_minute)
+  expect state.sent_through() == state.now + minutes.last_minute
+  expect refusal_of(() => state.set_delay(20))
+    == Refusal.would_recall(minutes.last_minute, minutes.last_minute - state.now)
 }
 
 test "a tick that was counted before the speed changed doesn't move the clock" {
@@ -320,6 +371,19 @@ test "a sequence that ends at the last minute is sent, and sent-through goes on 
   expect state.sent_through() == minutes.last_minute + 20
 }
 
+test "the delay can shorten under a sent sequence, as far as its first step" {
+  var state = timeline_with_sequence()
+  state.skip_to(50)
+  state.set_delay(each(10, 11, 13, 15))
+  expect state.sent_through() == 65
+  expect state.drop_step(4) fails :too_late(65)
+  expect state.set_delay(9) fails :would_recall(60, 10)
+
+  state.skip_to(62)
+  state.set_delay(1)
+  expect state.add_step("bo", 64, :turn(3)) fails :too_late(65)
+}
+
 // Returns whether the store's rules allow this edit, which bypasses the methods' own checks.
 fn is_allowed(make_edit: fn(edit Timeline)) -> Bool {
   var before = timeline_with([(60, :sample), (61, :sample)])
@@ -345,6 +409,14 @@ test "the store refuses a report from the future, or a change to one that has ar
   expect not is_allowed(state => state.reports.put(20, reading(:idle, 1, 1)))
   expect not is_allowed(state => state.reports.remove(20))
   expect not is_allowed(state => state.reports.put(41, reading(:idle, 1, 1)))
+}
+
+test "the store refuses a delay that puts a report back on its way" {
+  expect not is_allowed(state => { state.delay = 21 })
+  expect not is_allowed(state => {
+    state.delay = 21
+    state.reports.put(20, reading(:idle, 1, 1))
+  })
 }
 
 test "the store refuses to lose a report that's on its way" {
