@@ -892,3 +892,120 @@ test "a sequence is sent whole when one tick of the clock passes its first step"
     ]
   })
 }
+
+fn shorten_the_delay_under_a_plan() {
+  plan_an_attempt()
+  expect shared_update("ivy", "DELAY 0:18", "OK")
+    == ["NOW 0:00 speed=0 delay=0:18 sent-through=0:18 predicted battery=1000 free=2000"]
+  expect ask("ann", "ADD 0:18 turn 3").starts_with("ERR too-late ")
+  expect ask("ann", "ADD 0:19 turn 3") == "OK 6"
+}
+
+fn leave_the_delay_as_it_is() {
+  _ = updates("bo")
+  expect ask("ann", "DELAY 0:25") == "ERR forbidden that command is for instructors"
+  expect ask("ivy", "DELAY 0:00").starts_with("ERR syntax ")
+  expect exchange("ivy", "DELAY 0:18\n") == ["OK"]
+  for name in ["ann", "bo"] { expect updates(name).is_empty() }
+}
+
+fn hold_back_a_report() {
+  for line in ["SKIP 0:40", "REPORT 0:30 failed 320 1900"] { expect ask("ivy", line) == "OK" }
+  expect shared_update("ivy", "DELAY 0:25", "OK")
+    == ["NOW 0:40 speed=0 delay=0:25 sent-through=1:05 predicted battery=770 free=1650"]
+  expect ask("ivy", "SKIP 0:54") == "OK"
+  expect whole_timeline()[1].starts_with("AT 0:30 sent step=1 ")
+  expect batteries(shared_update("ivy", "SKIP 0:55", "OK")) == [
+    "0:30 confirmed 320", "1:28 editable 406", "1:29 editable 368", "1:32 editable 124",
+    "1:33 editable 96",
+  ]
+}
+
+fn send_the_attempt_by_a_longer_delay() {
+  for line in ["SKIP 1:00", "DELAY 0:27"] { expect ask("ivy", line) == "OK" }
+  expect batteries(whole_timeline())[2..]
+    == ["1:28 editable 406", "1:29 editable 368", "1:32 editable 124", "1:33 editable 96"]
+
+  sent = shared_update("ivy", "DELAY 0:28", "OK")
+  expect batteries(sent) == ["1:28 sent 406", "1:29 sent 368", "1:32 sent 124", "1:33 sent 96"]
+  expect sent[4]
+    == "NOW 1:00 speed=0 delay=0:28 sent-through=1:33 predicted battery=380 free=2000"
+      + " trouble-sent=2 trouble-editable=0"
+  expect ask("ann", "MOVE 2 3:10").starts_with("ERR too-late ")
+
+  before = whole_timeline()
+  kill()
+  start([])
+  reconnect()
+  expect whole_timeline() == before
+}
+
+fn shorten_the_delay_after_the_attempt() {
+  expect ask("ivy", "SKIP 4:00") == "OK"
+  expect shared_update("ivy", "DELAY 0:10", "OK")
+    == ["NOW 4:00 speed=0 delay=0:10 sent-through=4:10 predicted battery=390 free=1955"]
+  expect shared_update("ann", "ADD 4:11 photo 1", "OK 7")[0]
+    == "AT 4:11 editable step=7 by=ann action=photo:1 predicted battery=410 free=1980"
+
+  for line in ["REPORT 4:00 idle 500 1800", "SKIP 4:09"] { expect ask("ivy", line) == "OK" }
+  expect not whole_timeline().any(line => line.starts_with("AT 4:00 "))
+  expect shared_update("ivy", "SKIP 4:10", "OK")[0]
+    == "AT 4:00 confirmed outcome=idle reported battery=500 free=1800"
+}
+
+fn change_the_delay_as_the_clock_runs() {
+  for line in ["SKIP 9:00", "SPEED 60", "DELAY 0:12"] { expect ask("ivy", line) == "OK" }
+  wait(5.5s)
+  lines = write_bytes("bo", "", 1ms).bytes().utf8_lossy().lines()
+  changed = lines.find_where(line => line.contains(" delay=0:12 ")) else panic("it wasn't shown")
+  expect lines[changed..].map(line => "{line}") == List.filled_by(6, minute => {
+    "NOW 9:0{minute} speed=60 delay=0:12 sent-through=9:{minute + 12}"
+      + " predicted battery=1000 free=2000"
+  })
+}
+
+test "the delay is shortened and lengthened as a rehearsal goes on" {
+  with_server(() => {
+    shorten_the_delay_under_a_plan()
+    leave_the_delay_as_it_is()
+    hold_back_a_report()
+    send_the_attempt_by_a_longer_delay()
+    shorten_the_delay_after_the_attempt()
+    change_the_delay_as_the_clock_runs()
+  })
+}
+
+test "a DELAY that would take something back changes nothing, and gives the nearest that wouldn't" {
+  with_server(() => {
+    expect ask("ann", "SEQUENCE 0:55 turn 3, wait 9, turn 3") == "OK 1"
+    for line in ["SKIP 0:40", "REPORT 0:15 idle 400 700"] { expect ask("ivy", line) == "OK" }
+    _ = updates("bo")
+    before = whole_timeline()
+    expect ask("ivy", "DELAY 0:14")
+      == "ERR sent the step at 0:55 has already left, so for now the delay has to be at least 0:15"
+    expect ask("ivy", "DELAY 0:26")
+      == "ERR confirmed the report for 0:15 has already arrived,"
+        + " so for now the delay can be at most 0:25"
+    expect updates("bo").is_empty()
+    expect whole_timeline() == before
+
+    for delay in ["0:15", "0:25"] {
+      expect shared_update("ivy", "DELAY {delay}", "OK")
+        == ["NOW 0:40 speed=0 delay={delay} sent-through=1:05 predicted battery=450 free=825"]
+    }
+  })
+}
+
+test "changing the delay several times a second doesn't slow the clock" {
+  with_server(() => {
+    expect ask("ivy", "SPEED 90") == "OK"
+    end = Clock.monotonic() + 10.5s
+    for delay in 10..40 {
+      expect ask("ivy", "DELAY 0:{delay}") == "OK"
+      wait(250ms)
+    }
+
+    wait(end - Clock.monotonic())
+    expect mission_time() == "0:15"
+  })
+}
