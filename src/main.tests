@@ -1009,3 +1009,70 @@ test "changing the delay several times a second doesn't slow the clock" {
     expect mission_time() == "0:15"
   })
 }
+
+test "an edit that races a longer delay is either in time or refused" {
+  with_server(() => {
+    expect ask("ann", "ADD 0:30 sample") == "OK 1"
+    (moved, lengthened) = simulate(
+      only: [],
+      () => tasks.all(() => ask("ann", "MOVE 1 2:00"), () => ask("ivy", "DELAY 0:30")),
+    )
+    expect lengthened == "OK"
+    if moved == "OK" {
+      expect batteries(planned_rows()) == ["2:00 editable 750"]
+    } else {
+      expect moved.starts_with("ERR too-late ")
+      expect batteries(planned_rows()) == ["0:30 sent 750"]
+    }
+  })
+}
+
+test "a shorter delay that races a step's sending is either in time or refused" {
+  with_server(() => {
+    expect ask("ann", "ADD 0:30 sample") == "OK 1"
+    (shortened, skipped) = race_instructors("DELAY 0:10", "SKIP 0:10")
+    expect skipped == "OK"
+    if shortened == "OK" {
+      expect batteries(updates("bo")) == ["0:30 editable 750"]
+    } else {
+      expect shortened.starts_with("ERR sent ")
+      expect batteries(updates("bo")) == ["0:30 editable 750", "0:30 sent 750"]
+    }
+  })
+}
+
+test "a longer delay that races a report's arrival is either in time or refused" {
+  with_server(() => {
+    for line in ["SKIP 0:24", "REPORT 0:05 idle 400 700"] { expect ask("ivy", line) == "OK" }
+    (lengthened, skipped) = race_instructors("DELAY 0:30", "SKIP 0:25")
+    expect skipped == "OK"
+    shown = updates("bo").filter(line => not line.starts_with("NOW"))
+    if lengthened == "OK" {
+      expect shown.is_empty()
+    } else {
+      expect lengthened.starts_with("ERR confirmed ")
+      expect shown == ["AT 0:05 confirmed outcome=idle reported battery=400 free=700"]
+    }
+  })
+}
+
+test "whatever fails, a new delay is kept if it was acknowledged or shown" {
+  with_server(() => {
+    expect ask("ann", "ADD 0:30 sample") == "OK 1"
+    _ = updates("bo")
+    before = whole_timeline()
+    (reply, shown) = simulate(() => tasks.all(() => ask("ivy", "DELAY 0:30"), () => updates("bo")))
+
+    after: List<Text> = [
+      "AT 0:30 sent step=1 by=ann action=sample predicted battery=750 free=1600",
+      "NOW 0:00 speed=0 delay=0:30 sent-through=0:30 predicted battery=1000 free=2000",
+    ]
+    lines = whole_timeline()
+    if lines == after {
+      expect not reply.starts_with("ERR unsaved")
+    } else {
+      expect lines == before
+      expect reply != "OK" and not shown.any(line => after.has(line))
+    }
+  })
+}
