@@ -63,6 +63,13 @@ with running_server() as server:
     ivy.command("SPEED 3600")
     ivy.read_until(lambda: " sent " in ivy.rows[clock(MAX_REPORTS + 150)])
     ivy.command("SPEED 0")
+    with timed("refusing two delays"):
+        ivy.command("DELAY 0:01", "ERR sent")
+        ivy.command("DELAY 9999:59", "ERR confirmed")
+    ivy.command("SKIP 5100:00")
+    with timed("a delay that sends the last step"):
+        ivy.command("DELAY 5000:00")
+    ann.command("DROP 1", "ERR too-late")
     latest = Console("ann")
     assert len(latest.rows) == MAX_STEPS + MAX_REPORTS
     for watcher in watchers:

@@ -38,3 +38,12 @@ with running_server():
 with running_server():
     restored = Console("ann")
     assert (restored.rows, restored.summary) == (latest.rows, latest.summary)
+
+    ivy, watchers = Console("ivy"), [Console("ann") for _ in range(WATCHERS)]
+    with timed("sending the rest by the longest delay, and showing it on every console"):
+        ivy.command("DELAY 9999:59")
+        for watcher in watchers:
+            watcher.read_until(lambda: " delay=9999:59 " in watcher.summary)
+    for watcher in watchers:
+        assert sum(" sent " in row for row in watcher.rows.values()) == MAX_STEPS
+    ivy.command("DELAY 0:20", f"ERR sent the step at {clock(LAST_MINUTE - LENGTH + 1)} ")

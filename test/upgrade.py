@@ -25,9 +25,13 @@ with running_server():
         " trouble-sent=0 trouble-editable=1"
     )
 
+    ivy.command("DELAY 0:09", "ERR sent")
+    ivy.command("DELAY 0:21", "ERR confirmed")
     ann.command("MOVE 3 3:00")
     ann.command("SEQUENCE 5:00 turn 3, wait 1, turn 3", "OK 5\n")
     ivy.command("SKIP 1:05")
+    ivy.read_until(lambda: "0:45" in ivy.rows)
+    ivy.command("DELAY 0:10")
     latest = Console("ann")
     assert latest.rows["0:45"] == "0:45 confirmed outcome=idle reported battery=900 free=2000"
     assert latest.rows["5:02"].startswith("5:02 editable step=6 sequence=5 ")
