@@ -40,6 +40,21 @@ pub fn replies_agree(
   proof_only(first == second and timeline.look_the_same(a, b))
 }
 
+// Planners see whether the delay changes, so that mustn't depend on a report that's on its way.
+pub fn delays_agree(
+  edit a: Timeline,
+  edit b: Timeline,
+  member: Member,
+  delay: timeline.Delay,
+) -> ProofOnly<Bool> fails nothing {
+  proved require timeline.look_the_same(a, b), a.is_valid()
+  claim result
+
+  first = answer(edit a, member, :delay(delay))
+  second = answer(edit b, member, :delay(delay))
+  proof_only((first is :accepted(_)) == (second is :accepted(_)) and a.delay == b.delay)
+}
+
 // Two consoles that have been shown the same are sent the same AT, GONE and NOW lines.
 pub fn updates_agree(
   a: Timeline,

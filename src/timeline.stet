@@ -75,6 +75,7 @@ pub Timeline is saved_state.Stored {
       proved require if before.is_valid() { after.is_valid() }
       proved require if before.is_valid() { keeps_sequences(before, after) }
       proved require if before.is_valid() { recalls_no_step(before, after) }
+      proved require unconfirms_no_report(before, after)
     }
   }
 }
