@@ -72,6 +72,24 @@ A sampling attempt takes several steps, which can be planned as one sequence. In
   such as one that turns and photographs, and a later one that samples and turns back.
 - Each minute is still reported by itself. A waiting minute is `idle`, and has no line until then.
 
+## Changing the delay
+
+An instructor may send `DELAY` at any time, whether the clock is held or running. It takes effect at
+once: `sent-through` is worked out from the new delay, and a report arrives one new delay after its
+minute, even if it was already on its way. Every console gets one update, unless the delay is the one
+already in force.
+
+So a longer delay may send steps, and a shorter one may confirm reports. **Neither can be taken back.**
+A `DELAY` is refused if it would make a sent step editable, or put a confirmed report back on its way.
+At 0:40, with a sent step at 0:55 and a confirmed report for 0:15:
+
+    > DELAY 0:14
+    ERR sent the step at 0:55 has already left, so for now the delay has to be at least 0:15
+    > DELAY 0:26
+    ERR confirmed the report for 0:15 has already arrived, so for now the delay can be at most 0:25
+
+Move the clock on and try again. To begin a later attempt, `SKIP` first and then set the delay.
+
 ## The spacecraft
 
 It starts with a full battery of 1,000 Wh, of which 300 are the reserve, and 2,000 MB of free memory.
@@ -97,7 +115,7 @@ case, and each gets one reply, which is `OK` or `ERR word explanation`.
 | Instructor | `REPORT TIME OUTCOME BATTERY FREE` | Says how a minute really ended. `OUTCOME` is `done` or `failed`, or `idle` if it had no step | `future` `confirmed` `outcome` `full` |
 | Instructor | `SPEED N` | Runs the clock at `N` times real time, up to 3600. It starts at 0, which holds it | |
 | Instructor | `SKIP TIME` | Moves the clock forward to that time | `past` |
-| Instructor | `DELAY TIME` | Sets the one-way light delay (0:20 at first), at 0:00 on an empty timeline | `begun` |
+| Instructor | `DELAY TIME` | Sets the one-way light delay (0:20 at first), from 0:01 to 9999:59 | `sent` `confirmed` |
 
 Any command may also get `syntax`, `forbidden`, or if the disk fails, `unsaved` or `unsure`. After
 `unsure` or no reply it may have been saved, so look at the timeline. Other errors change nothing.
@@ -124,9 +142,10 @@ A console is sent the whole timeline when it signs in, and then whatever changes
 These hold for every change that's saved, including those of any command that's added later:
 
 - No change adds, moves or drops a step at a minute that a command can't reach, which includes every
-  minute of a sequence that has been sent. The clock never goes back, and the delay can't change
-  under a step.
-- No report is filed before its minute, changed once it has arrived, or ever removed.
+  minute of a sequence that has been sent. The clock never goes back, and no change of delay makes a
+  sent step editable.
+- No report is filed before its minute, or ever removed. Once it has arrived, it's never changed or
+  put back on its way.
 - No change to the plan leaves a step below the reserve or over the memory, unless that step was
   already at least as short. For `ADD`, `SEQUENCE` and `MOVE`, this holds because the edited plan is
   checked on every call. A `DROP` is proved to need no check.
@@ -139,7 +158,8 @@ These hold for today's commands:
 
 - A command is accepted exactly when it's fair. For an edit, that means that it's from a planner, is
   in time, finds its step or free minutes, splits no sequence, fits in the timeline, and makes no new
-  trouble. A new step is never in trouble itself, even in a plan that is.
+  trouble. A new step is never in trouble itself, even in a plan that is. A `DELAY` is fair if it's
+  from an instructor, and leaves every sent step sent and every confirmed report confirmed.
 - An accepted command does what it says: an edit adds, moves or drops all of a sequence and leaves the
   other steps alone, `ADD` and `SEQUENCE` reply with the new number, and a report is kept as it was
   given. The time, the speed and the delay are each changed by no command but their own. A refused
@@ -157,7 +177,8 @@ These hold for the timeline that the server works out for consoles:
   applying the numbers under "The spacecraft" a minute at a time, from the last report that has
   arrived for that minute or an earlier one.
 - A report on its way makes no difference to a planner's reply, whether that's `OK` or a refusal, or
-  to any `AT`, `GONE` or `NOW` line. Filing one makes no update at all.
+  to any `AT`, `GONE` or `NOW` line. Filing one makes no update at all. Nor does it affect whether a
+  `DELAY` is accepted.
 
 ### Where the proofs stop
 
@@ -171,13 +192,14 @@ These hold for the timeline that the server works out for consoles:
 
 ### What's only tested
 
-Parsing (including how waits space a sequence's steps), which refusal is given, sign-in and the roles
-that it gives, a connection's time limits, the pace of the running clock, the text of the lines
-(including the `trouble=` marks and the `NOW` line's counts), that consoles stay in step, that nothing
-acknowledged or shown is lost in a crash, and that no update or crash leaves part of an edit.
+Parsing (including how waits space a sequence's steps), which refusal is given and the delay that it
+suggests, sign-in and the roles that it gives, a connection's time limits, the pace of the running
+clock, the text of the lines (including the `trouble=` marks and the `NOW` line's delay and counts),
+that consoles stay in step, that nothing acknowledged or shown is lost in a crash, and that no update
+or crash leaves part of an edit.
 
 The tests compare random rehearsals with an independent model, with and without sequences, with
-delays of up to 90 minutes, two planners, two instructors, a running clock and commands from the
-wrong role. They compare the clock with a perfect one, under random speeds and skips. They also
-simulate races and disk faults, run the built server with a full timeline and 100 consoles, and open
-a rehearsal that was saved before there were sequences.
+delays that start at up to 90 minutes and change along the way, two planners, two instructors, a
+running clock and commands from the wrong role. They compare the clock with a perfect one, under
+random speeds and skips. They also simulate races and disk faults, run the built server with a full
+timeline and 100 consoles, and open a rehearsal that was saved before there were sequences.
