@@ -60,16 +60,16 @@ with running_server() as server:
         for minute in range(20):
             ann.command(f"MOVE 1 9999:{minute:02}")
 
+    ivy.command(f"SKIP {clock(MAX_REPORTS + 90)}")
+    with timed("two delays that are refused, and one that sends steps"):
+        ivy.command("DELAY 0:01", "ERR sent")
+        ivy.command("DELAY 9999:59", "ERR confirmed")
+        ivy.command("DELAY 0:40")
+    ann.command("DROP 31", "ERR too-late")
+
     ivy.command("SPEED 3600")
     ivy.read_until(lambda: " sent " in ivy.rows[clock(MAX_REPORTS + 150)])
     ivy.command("SPEED 0")
-    with timed("refusing two delays"):
-        ivy.command("DELAY 0:01", "ERR sent")
-        ivy.command("DELAY 9999:59", "ERR confirmed")
-    ivy.command("SKIP 5100:00")
-    with timed("a delay that sends the last step"):
-        ivy.command("DELAY 5000:00")
-    ann.command("DROP 1", "ERR too-late")
     latest = Console("ann")
     assert len(latest.rows) == MAX_STEPS + MAX_REPORTS
     for watcher in watchers:
