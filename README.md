@@ -139,64 +139,73 @@ A console is sent the whole timeline when it signs in, and then whatever changes
 
 ## What's proved
 
+A step is *in trouble* if it's predicted to leave the battery below the reserve, or to overflow the
+memory. A turn stores nothing, so only the battery counts for it, even where `free=` is negative.
+What a command can reach, and when a report arrives, both go by the delay that's in force. So a
+shorter delay may reopen empty minutes that were `too-late`, and bring reports in sooner.
+
 These hold for every change that's saved, including those of any command that's added later:
 
-- No change adds, moves or drops a step at a minute that a command can't reach, which includes every
-  minute of a sequence that has been sent. The clock never goes back, and no change of delay makes a
-  sent step editable.
+- No step is added, moved or dropped at a minute that a command can't reach, which includes every
+  minute of a sequence that has been sent. A sent step never becomes editable again, and the clock
+  never goes back.
 - No report is filed before its minute, or ever removed. Once it has arrived, it's never changed or
   put back on its way.
-- No change to the plan leaves a step below the reserve or over the memory, unless that step was
-  already at least as short. For `ADD`, `SEQUENCE` and `MOVE`, this holds because the edited plan is
-  checked on every call. A `DROP` is proved to need no check.
+- No edit puts any step in trouble, or deeper in it. For `ADD`, `SEQUENCE` and `MOVE`, this holds
+  because the edited plan is checked on every call. A `DROP` is proved to need no check.
 - No two steps share a number, no number is used again, and a step keeps its author, its action and
-  its sequence. A sent step stays sent.
-- A sequence never has another step among its own, and never gains a step. If any of its steps is
-  still planned after a change, they all are, in the same order and spacing.
+  its sequence.
+- A sequence never has another step among its own. It keeps the same steps, in the same order and
+  spacing, unless it's dropped whole.
 
 These hold for today's commands:
 
-- A command is accepted exactly when it's fair. For an edit, that means that it's from a planner, is
-  in time, finds its step or free minutes, splits no sequence, fits in the timeline, and makes no new
-  trouble. A new step is never in trouble itself, even in a plan that is. A `DELAY` is fair if it's
-  from an instructor, and leaves every sent step sent and every confirmed report confirmed.
-- An accepted command does what it says: an edit adds, moves or drops all of a sequence and leaves the
-  other steps alone, `ADD` and `SEQUENCE` reply with the new number, and a report is kept as it was
-  given. The time, the speed and the delay are each changed by no command but their own. A refused
-  command changes nothing.
-- A planner's command changes only the plan, and an instructor's never changes the steps. A tick of
-  the clock changes neither steps nor reports. It never moves a clock that's held, or whose time or
-  speed has changed since the tick was counted.
+- A command is accepted if it meets these conditions, and otherwise it's refused and changes nothing:
+  - An edit comes from a planner, is in time, finds the step and the free minutes that it needs, and
+    keeps the rules above. It leaves at most 2,000 steps, and none after 9999:59.
+  - Any other command comes from an instructor, and keeps the rules above.
+  - A `REPORT` is for a minute that isn't yet confirmed, and says `idle` exactly when that minute has
+    no step. It leaves at most 4,000 reports, counting those on their way.
+- An accepted command does what it says. An edit acts on its step, or on all of its sequence, and
+  leaves the other steps alone. `ADD` and `SEQUENCE` reply with the new number, and a report is kept
+  as it was given.
+- A planner's command changes only the plan, and an instructor's never adds, moves or drops a step.
+  No command but `SKIP` sets the time, none but `SPEED` the speed, and none but `DELAY` the delay.
+- A tick of the clock leaves the plan, the filed reports and the delay alone, and never moves a clock
+  that's held.
 
-These hold for the timeline that the server works out for consoles:
+These hold for the timeline that the server works out for consoles, where each row is an `AT` line:
 
-- The timeline has a row for each step and each report that has arrived, and no others. A row is
-  confirmed exactly when its report has arrived, and then holds just what was reported. The others
-  are editable exactly when a command can reach them, and either all of a sequence's are or none is.
-- The levels that are worked out for each row, and for the current minute, are what you get by
-  applying the numbers under "The spacecraft" a minute at a time, from the last report that has
-  arrived for that minute or an earlier one.
-- A report on its way makes no difference to a planner's reply, whether that's `OK` or a refusal, or
-  to any `AT`, `GONE` or `NOW` line. Filing one makes no update at all. Nor does it affect whether a
-  `DELAY` is accepted.
+- There's one row for each minute that has a step or a report that has arrived, and no others. A row
+  is confirmed exactly when its report has arrived, and then holds just what was reported. The others
+  are editable exactly when a command can reach them, and no sequence is ever partly editable.
+- The levels that are worked out for each row, and for the current minute, are right. They start from
+  the last confirmed minute up to that one, or else from a fresh spacecraft, and follow the numbers
+  under "The spacecraft" a minute at a time.
+- A report on its way is secret. Filing it makes no update. It makes no difference to a planner's
+  reply, to any `AT`, `GONE` or `NOW` line, or to whether a `DELAY` is accepted.
 
 ### Where the proofs stop
 
 - They begin with a parsed command from a signed-in member, and end with its reply and the timeline's
-  rows. That each row then reaches each console, in the right words, is only tested.
+  rows and levels. That those then reach each console, in the right words, is only tested.
+- They don't cover the disk. A command that meets every condition may still get `unsaved` or `unsure`.
 - They cover calls that return, and don't rule out a panic.
-- They take the store's word for its tables, and assume that only this server has written the data
-  folder. The store also checks the first two rules above as it saves each change.
+- They trust Stet's store, which holds the saved data, and assume that only this server has written
+  the data folder. The store also checks the first two rules above as it saves each change.
 - They say nothing of timing. Saving a report takes a moment, so a planner who times replies can
   tell that something was saved.
 
 ### What's only tested
 
-Parsing (including how waits space a sequence's steps), which refusal is given and the delay that it
-suggests, sign-in and the roles that it gives, a connection's time limits, the pace of the running
-clock, the text of the lines (including the `trouble=` marks and the `NOW` line's delay and counts),
-that consoles stay in step, that nothing acknowledged or shown is lost in a crash, and that no update
-or crash leaves part of an edit.
+- Signing in, the role that it gives, and a connection's time limits.
+- Parsing, including how waits space a sequence's steps.
+- Which refusal is given, and the delay that it suggests.
+- The pace of the running clock, including when a `SKIP` or `SPEED` comes during a tick.
+- The text of the lines, including the `trouble=` marks and every field of the `NOW` line, and that
+  consoles stay in step.
+- That nothing acknowledged or shown is lost in a crash, and that no update or crash leaves part of an
+  edit.
 
 The tests compare random rehearsals with an independent model, with and without sequences, with
 delays that start at up to 90 minutes and change along the way, two planners, two instructors, a
