@@ -44,3 +44,51 @@ is how the server library starts.
    of its data, the server started with 1 of 30 steps. Its log said only that 57 bytes were being
    removed, and consoles were told nothing. No kill caused this, and a journal that was empty or
    damaged in the middle was refused.
+
+## 2027-01-08, a second review, at 7887906
+
+**No bug found.** This one looked where the first didn't.
+
+### What was tried, on the built server
+- Three earlier builds (c9abefd, 83f4681 and b98af4a) beside today's, on 36,000 random commands. Every
+  reply and timeline was the same. Today's then opened all 24 of their folders and carried on. Going
+  back, b98af4a showed the same timeline, and the two from before sequences refused it unharmed.
+- Nine consoles sending 58,000 random commands at once, with the clock running. The levels added up
+  after every reply, no sent step or confirmed report changed, and the consoles ended in step.
+- 13 kills just as the journal was rewritten, on a timeline of 5,990 lines. SIGTERM, SIGINT and SIGHUP
+  just after a paste, and a server that was suspended for 70 s. Nothing acknowledged was lost.
+- 21 odd settings of `TOKENS`, `--instructor` and `--data`, one rehearsal's folder inside another's,
+  the server's own lines sent back to it, and a second `LOGIN` with the instructor's token.
+- A command typed a byte at a time between updates, the 60 s limit on a line while updates flow, and
+  2,000 commands piped in by a client that then closes its sending side.
+- Memory limits of 64 to 512 MB, with 5,990 lines and every connection taken: edits were still saved.
+  20,000 sign-ins left no open files behind, and the server at 6 MB.
+- The clock's pace over three minutes at speeds 1, 59 and 61, and under a flood of `MOVE`s with 100
+  consoles on 5,990 lines. It kept time. With 1,000 consoles it made 16 ticks in 24 s.
+
+### For the owner to decide
+Each of these was seen. The first review's seven points still stand.
+
+1. **Two `DELAY`s at the same instant make one update.** Two instructors sent `DELAY 0:30` and
+   `DELAY 0:31`. Both got `OK`, and a console that wasn't slow was shown only `delay=0:31`. That
+   happened in 98 of 100 such races. TICKET.md, README.md and rule 14 say that every console is shown
+   a new delay. It isn't counted as a bug, since the console always ended on the delay in force.
+2. **A busy plan can hold off a shorter `DELAY` for hours,** despite README.md's "Move the clock on and
+   try again". With a photo every 5 minutes from 0:25 to 10:00, `DELAY 0:15` was refused at every
+   minute from 0:05 to 9:44. The delay can also be pinned both ways: at 0:40, with a step at 1:00 and a
+   report for 0:20, both 0:19 and 0:21 are refused. This bears on NOTES.md's two open questions.
+3. **Instructors can't see a report that's on its way, and can overwrite each other's.** At 0:30, one
+   sent `REPORT 0:30 failed 320 1900` and another `REPORT 0:30 done 750 1600`. Both got a plain `OK`,
+   and nobody ever saw the failure.
+4. **After a restart, the clock runs before anyone has signed in again.** At speed 3600, a planner who
+   came back 3 s after the restart found her step at 3:00 already sent. Should it restart held?
+5. **The `NOW` line can show a flat battery and no trouble.** With samples at 0:30 and 0:45, `SKIP 0:50`
+   and `REPORT 0:30 done 100 1600` give `battery=-110` and no `trouble-sent`, as the step is past. Only
+   its `AT` line is marked.
+6. **Nothing shows who moved or dropped a step.** Ann's sequence still said `by=ann` after Bob had
+   moved it, and his `DROP 2` then removed all four of its steps.
+7. **A script that hangs up without reading loses its commands.** Of 50 `ADD`s that were sent before a
+   full close, only the first was run. A script that reads the replies loses none.
+8. **A very slow link can't load a large timeline.** A console that read 1 KB every second was
+   disconnected partway through the 500 KB, as if it had read nothing. At 4 KB a second it caught up.
+   That's how the server library measures progress.
