@@ -1,0 +1,54 @@
+#!/usr/bin/env python3
+"""Reports steps to the built server once it holds 4,000 idle reports, in a new and an old rehearsal.
+
+full-of-reports.journal.xz is data/state.0 from the last build that kept no room for a step's report.
+It had been through `fill_with_idle_reports`, SPEED 1 and a restart.
+"""
+import lzma
+import shutil
+from pathlib import Path
+
+from harness import MAX_REPORTS, Console, clock, running_server
+
+
+def fill_with_idle_reports():
+    for at in ["70:00", "71:00"]:
+        Console("ann").command(f"ADD {at} sample")
+    ivy = Console("ivy")
+    ivy.command("SKIP 70:00")
+    for minute in range(MAX_REPORTS):
+        ivy.command(f"REPORT {clock(minute)} idle 1000 2000")
+
+
+def restore_old_rehearsal():
+    journal = Path(__file__).with_name("full-of-reports.journal.xz").read_bytes()
+    Path("data").mkdir(mode=0o700)
+    Path("data/state.0").write_bytes(lzma.decompress(journal))
+    Path("data/state.1").write_text(f"\n{'-' * 62}\n")
+
+
+def check_that_a_failure_is_reported():
+    with running_server():
+        ivy = Console("ivy")
+        ivy.command("SPEED 0")
+        ivy.command("REPORT 66:40 idle 1000 2000", "ERR full")
+        ivy.command("REPORT 70:00 failed 320 1900", "OK\n")
+        ivy.command("REPORT 66:40 idle 1000 2000", "ERR full")
+        ivy.command("SKIP 70:20")
+        latest = Console("ann")
+        assert len(latest.rows) == MAX_REPORTS + 2
+        assert latest.rows["70:00"].startswith("70:00 confirmed step=1 ")
+        assert latest.rows["71:00"].endswith(" battery=190 free=1600 trouble=battery")
+
+    with running_server():
+        restored = Console("ann")
+        assert (restored.rows, restored.summary) == (latest.rows, latest.summary)
+
+
+with running_server():
+    fill_with_idle_reports()
+check_that_a_failure_is_reported()
+
+shutil.rmtree("data")
+restore_old_rehearsal()
+check_that_a_failure_is_reported()
