@@ -68,6 +68,11 @@ pub fn run(edit state: Timeline, member: Member, command: Command) -> Text {
       and timeline.changes_only_after(old state, state, (old state).sent_through())
   }
 
+  // Whatever else the rehearsal holds, an instructor can say how a step ended.
+  claim if command is :report(at, report) and (old state).awaits_report(at) {
+    succeeds == (member.role is :instructor and report.outcome is :done | :failed)
+  }
+
   // Filing a report that has yet to arrive changes nothing that a planner can see.
   claim if command is :report(at, _) and (old state).now - at < (old state).delay {
     timeline.look_the_same(old state, state)

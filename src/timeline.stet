@@ -522,6 +522,11 @@ fn Timeline.adopt(edit self, take draft: Timeline) {
 // This lets other modules' claims name a report that their code can't read.
 pub spec fn Timeline.filed_report(self, at: Minute) -> Report? { @reports.row(at) }
 
+// A step's minute has come, and it has yet to be confirmed.
+pub spec fn Timeline.awaits_report(self, at: Minute) -> Bool {
+  @steps.row(at) is not none and at <= @now and not @has_heard_of(at)
+}
+
 pub spec fn Timeline.can_report(self, at: Minute, report: Report) -> Bool {
   at <= @now
     and not @has_heard_of(at)

@@ -8,7 +8,7 @@ import lzma
 import shutil
 from pathlib import Path
 
-from harness import MAX_REPORTS, Console, clock, running_server
+from harness import MAX_REPORTS, MAX_STEPS, Console, clock, running_server, timed
 
 
 def fill_with_idle_reports():
@@ -45,6 +45,27 @@ def check_that_a_failure_is_reported():
         assert (restored.rows, restored.summary) == (latest.rows, latest.summary)
 
 
+def check_that_every_step_is_reported():
+    """Fills the plan too, and reports on all of it. The claims can't see the store's own limits."""
+    first, turns = 100 * 60, MAX_STEPS - 2
+    with running_server():
+        ann = Console("ann")
+        for index in range(0, turns, 20):
+            items = ["turn 3"] * min(20, turns - index)
+            ann.command(f"SEQUENCE {clock(first + index)} {', '.join(items)}")
+        ann.command("ADD 9999:59 turn 3", "ERR full")
+
+    with running_server(), timed("reporting on every step"):
+        ivy = Console("ivy")
+        ivy.command("SKIP 200:00")
+        for minute in [71 * 60, *range(first, first + turns)]:
+            ivy.command(f"REPORT {clock(minute)} {['done', 'failed'][minute % 2]} 900 2000", "OK\n")
+
+    with running_server():
+        rows = Console("ann").rows.values()
+        assert sum(" confirmed " in row for row in rows) == MAX_REPORTS + MAX_STEPS
+
+
 with running_server():
     fill_with_idle_reports()
 check_that_a_failure_is_reported()
@@ -52,3 +73,4 @@ check_that_a_failure_is_reported()
 shutil.rmtree("data")
 restore_old_rehearsal()
 check_that_a_failure_is_reported()
+check_that_every_step_is_reported()
