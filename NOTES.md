@@ -30,6 +30,7 @@
 12. Every rule that holds for single steps holds with sequences.
 13. A change of delay adds, moves and drops no step, and leaves the time and the speed as they were.
 14. Every console is shown a new delay, and once it's acknowledged, a crash doesn't lose it.
+15. Every step whose minute has come can be reported, however many other reports there are.
 
 ## Other rules
 - The battery, the memory and the cost of each step are README.md's invented numbers. Sunlight
@@ -69,9 +70,7 @@
 - The clock moves once a real second, and is never ahead of the speed that was set. A change of speed
   drops the part of a real second that had gone, and keeps the part of a mission minute. A `SKIP` to
   a later minute, or a restart, begins its minute afresh. A `DELAY` drops no part of either.
-- A rehearsal holds 2,000 steps, sent ones included, and 4,000 reports. A line may have 512 bytes.
-- No room is kept for a step's report. `idle` reports count toward the 4,000, and once that's
-  reached, no other step can be confirmed.
+- A rehearsal holds 2,000 steps, sent ones included. A line may have 512 bytes.
 - A rehearsal that was saved before sequences still opens. Once one has had a sequence, a build from
   before them may refuse it.
 - A name is 1 to 32 ASCII letters, digits, `-` or `_`. The server exits with 2 if one isn't, or if no

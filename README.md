@@ -123,6 +123,9 @@ Any command may also get `syntax`, `forbidden`, or if the disk fails, `unsaved` 
 An edit gets the first of its words that applies, except that `battery` or `memory` is for the
 earliest step in new trouble. `range` means that a sequence would end after 9999:59.
 
+A `done` or `failed` report never gets `full`. An `idle` report for a new minute does, once the
+rehearsal holds 4,000 reports or more, of any kind.
+
 A step is **editable** while its time is later than `sent-through`, and **sent** from then on. That's
 the clock plus the delay, or the last minute of a sequence that has been sent, if that's later. A
 report arrives one delay after its minute, and only then is that minute **confirmed**. Until then
@@ -165,7 +168,8 @@ These hold for today's commands:
     keeps the rules above. It leaves at most 2,000 steps, and none after 9999:59.
   - Any other command comes from an instructor, and keeps the rules above.
   - A `REPORT` is for a minute that isn't yet confirmed, and says `idle` exactly when that minute has
-    no step. It leaves at most 4,000 reports, counting those on their way.
+    no step. If it's `idle` and replaces none, it leaves at most 4,000 reports, counting those on
+    their way. So a step can be reported however many other reports there are.
 - An accepted command does what it says. An edit acts on its step, or on all of its sequence, and
   leaves the other steps alone. `ADD` and `SEQUENCE` reply with the new number, and a report is kept
   as it was given.

@@ -11,7 +11,10 @@ import ./sequences { Sequence }
 import ./team { Name }
 
 const max_steps = 2_000
-const max_reports = 4_000
+
+// Once there are this many reports, only a step's can be added, and each step has at most one.
+const idle_cutoff = 4_000
+const max_reports = idle_cutoff + max_steps
 
 pub type Delay = Minute where it >= 1
 
@@ -531,7 +534,7 @@ pub spec fn Timeline.can_report(self, at: Minute, report: Report) -> Bool {
   at <= @now
     and not @has_heard_of(at)
     and (report.outcome is :idle) == (@steps.row(at) is none)
-    and (@reports.size() < 4_000 or @reports.row(at) is not none)
+    and (report.outcome is not :idle or @reports.size() < 4_000 or @reports.row(at) is not none)
 }
 
 // A report may be filed as soon as its minute has come, and corrected until it arrives.
@@ -548,7 +551,9 @@ pub fn Timeline.file_report(edit self, at: Minute, report: Report) {
   if at > @now { fail Refusal.future(@now) }
   if @arrived_report(at) is not none { fail Refusal.confirmed(at) }
   if @steps.has(at) == (report.outcome is :idle) { fail Refusal.outcome(at, @steps.has(at)) }
-  if @reports.size() >= max_reports and not @reports.has(at) { fail Refusal.full }
+
+  adds_idle_minute = report.outcome is :idle and not @reports.has(at)
+  if adds_idle_minute and @reports.size() >= idle_cutoff { fail Refusal.full }
   @reports.put(at, report)
 }
 

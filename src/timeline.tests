@@ -221,10 +221,21 @@ test "a plan in trouble can be eased and added to, but not made worse" {
 
 test "when the reports are full, one that's on its way can still be corrected" {
   var state = Timeline {}
-  state.skip_to(max_reports)
-  for at in 1..=max_reports { state.file_report(at, reading(:idle, 1, 1)) }
+  state.skip_to(idle_cutoff)
+  for at in 1..=idle_cutoff { state.file_report(at, reading(:idle, 1, 1)) }
   expect state.file_report(0, reading(:idle, 1, 1)) fails :full
-  state.file_report(max_reports, reading(:idle, 2, 2))
+  state.file_report(idle_cutoff, reading(:idle, 2, 2))
+}
+
+test "a step's report counts toward the limit on idle ones, and isn't held to it" {
+  var state = timeline_with([(5_000, :sample), (5_001, :turn(3))])
+  state.skip_to(5_001)
+  state.file_report(5_000, reading(:done, 1, 1))
+  for at in 1..idle_cutoff { state.file_report(at, reading(:idle, 1, 1)) }
+  expect state.file_report(0, reading(:idle, 1, 1)) fails :full
+  state.file_report(5_001, reading(each(:done, :failed), 1, 1))
+  expect state.file_report(0, reading(:idle, 1, 1)) fails :full
+  expect state.file_report(0, reading(:done, 1, 1)) fails :outcome(0, false)
 }
 
 // A sequence of small turns.
