@@ -1076,3 +1076,17 @@ test "whatever fails, a new delay is kept if it was acknowledged or shown" {
     }
   })
 }
+
+test "after a restart, a step isn't sent before anyone is back" {
+  with_server(() => {
+    expect ask("ann", "ADD 3:00 sample") == "OK 1"
+    expect ask("ivy", "SPEED 3600") == "OK"
+    kill()
+    start([])
+    wait(3s)
+    expect whole_timeline() == [
+      "AT 3:00 editable step=1 by=ann action=sample predicted battery=750 free=1600",
+      "NOW 0:00 speed=0 delay=0:20 sent-through=0:20 predicted battery=1000 free=2000",
+    ]
+  })
+}
