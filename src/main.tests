@@ -1090,3 +1090,67 @@ test "after a restart, a step isn't sent before anyone is back" {
     ]
   })
 }
+
+type Stop = killed | terminated | unplugged
+
+fn stop_server(stop: Stop) {
+  match stop {
+    :killed => kill()
+    :terminated => send_sigterm()
+    :unplugged => power_loss()
+  }
+}
+
+// The time and the speed on the NOW line.
+fn shown_clock() -> Text {
+  summary = whole_timeline().last() else panic("there's no NOW line")
+  summary.words().list()[1..3].join(" ")
+}
+
+type FewTicks = Int where 0 <= it <= 5
+
+test "however the server restarts, the clock stays as it was saved until an instructor moves it" (
+  speed: timeline.Speed,
+  ticks: FewTicks,
+  stop: Stop,
+  starts_on_full_disk: Bool,
+) {
+  with_server(() => {
+    expect ask("ivy", "SPEED {speed}") == "OK"
+    wait(1s * ticks + 500ms)
+    stop_server(stop)
+    if starts_on_full_disk { set_disk_fault(:full, optional: true) }
+    start([])
+    held = "{minutes.format(speed * ticks / 60)} speed=0"
+    expect shown_clock() == held
+
+    set_disk_fault(:ok)
+    wait(15s)  // A store that opened on a full disk takes about 8 s to try writing again.
+    reconnect()
+    expect ask("ann", "ADD 20:00 sample") == "OK 1"
+    expect ask("ann", "SPEED 60").starts_with("ERR forbidden ")
+    for line in ["DELAY 0:30", "REPORT 0:00 idle 900 900"] { expect ask("ivy", line) == "OK" }
+    expect shown_clock() == held
+
+    expect ask("ivy", "SKIP 6:00") == "OK"
+    wait(3s)
+    expect shown_clock() == "6:00 speed=0"
+    expect ask("ivy", "SPEED {speed}") == "OK"
+    wait(3.5s)
+    expect shown_clock() == "{minutes.format(6 * 60 + speed * 3 / 60)} speed={speed}"
+  })
+}
+
+test "a disk that fails and recovers, with no restart, leaves the speed alone" {
+  with_server(() => {
+    expect ask("ivy", "SPEED 60") == "OK"
+    set_disk_fault(each(:full, :error))
+    wait(5s)
+    expect ask("ivy", "SPEED {each(0, 3600)}").starts_with("ERR unsaved ")
+    expect shown_clock() == "0:00 speed=60"
+
+    set_disk_fault(:ok)
+    wait(10.5s)
+    expect shown_clock() == "0:10 speed=60"
+  })
+}

@@ -30,7 +30,7 @@ def restore_old_rehearsal():
 def check_that_a_failure_is_reported():
     with running_server():
         ivy = Console("ivy")
-        ivy.command("SPEED 0")
+        assert ivy.summary.startswith("70:00 speed=0 ")
         ivy.command("REPORT 66:40 idle 1000 2000", "ERR full")
         ivy.command("REPORT 70:00 failed 320 1900", "OK\n")
         ivy.command("REPORT 66:40 idle 1000 2000", "ERR full")
