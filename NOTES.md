@@ -19,7 +19,7 @@
 5. Every console is shown the same plan, predicted from the reports that have arrived, with each
    step that is in trouble marked.
 6. Only planners change the plan, and only instructors report or move the clock.
-7. Nothing that the server has acknowledged or shown is lost in a crash.
+7. Nothing that the server has acknowledged or shown is lost in a crash, except the speed.
 8. A step keeps its author's name and its number, and a number is never used again.
 9. A command that breaks none of the rules is accepted, and does just what it says. A report is
    kept as it was given, unless an instructor replaces it before it arrives.
@@ -31,6 +31,7 @@
 13. A change of delay adds, moves and drops no step, and leaves the time and the speed as they were.
 14. Every console is shown a new delay, and once it's acknowledged, a crash doesn't lose it.
 15. Every step whose minute has come can be reported, however many other reports there are.
+16. After a restart, the mission time doesn't move until an instructor moves it.
 
 ## Other rules
 - The battery, the memory and the cost of each step are README.md's invented numbers. Sunlight
@@ -64,15 +65,15 @@
 - An instructor's command can't be undone, and the server doesn't ask first. A mistyped `SKIP` or
   `DELAY` sends steps and confirms reports for good, and a report that's filed after its arrival time
   is confirmed at once.
-- Mission time stands still while the server is down or can't save, and then goes on at the same
+- Mission time stands still while the server can't save, and with no restart goes on at the same
   speed. It falls behind while a save takes over a second, and doesn't catch up. The machine's date
   doesn't affect it. It stops at 9999:59, where its next move sets the speed to 0.
 - The clock moves once a real second, and is never ahead of the speed that was set. A change of speed
   drops the part of a real second that had gone, and keeps the part of a mission minute. A `SKIP` to
   a later minute, or a restart, begins its minute afresh. A `DELAY` drops no part of either.
 - A rehearsal holds 2,000 steps, sent ones included. A line may have 512 bytes.
-- A rehearsal that was saved before sequences still opens. Once one has had a sequence, a build from
-  before them may refuse it.
+- A rehearsal that any earlier build saved still opens. After that, a build that saved the speed may
+  refuse it.
 - A name is 1 to 32 ASCII letters, digits, `-` or `_`. The server exits with 2 if one isn't, or if no
   instructor is named, or one who has no token.
 - A connection has 60 seconds to sign in, and one try. After that it may stay silent for ever, a

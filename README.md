@@ -15,6 +15,10 @@ Everyone in `TOKENS` is a planner, unless an `--instructor` names them. Use rand
 rehearsal, and a network or a tunnel that you trust, since nothing is encrypted. The folder holds one
 rehearsal, so give the next one a new folder.
 
+Whenever the server starts, the clock is held at the time that was saved, and every console sees
+`speed=0` until an instructor sends `SPEED`. The speed is the only acknowledged thing that a restart
+doesn't keep.
+
 A console is any program that sends lines, such as `nc 127.0.0.1 7000`. This is Ann's, with `>`
 before what she types:
 
@@ -208,8 +212,9 @@ These hold for the timeline that the server works out for consoles, where each r
 - The pace of the running clock, including when a `SKIP` or `SPEED` comes during a tick.
 - The text of the lines, including the `trouble=` marks and every field of the `NOW` line, and that
   consoles stay in step.
-- That nothing acknowledged or shown is lost in a crash, and that no update or crash leaves part of an
-  edit.
+- That nothing acknowledged or shown is lost in a crash, except the speed, and that no update or crash
+  leaves part of an edit.
+- That the server starts with the clock held, even on a full disk.
 
 The tests compare random rehearsals with an independent model, with and without sequences, with
 delays that start at up to 90 minutes and change along the way, two planners, two instructors, a

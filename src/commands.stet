@@ -42,14 +42,14 @@ pub fn run(edit state: Timeline, member: Member, command: Command) -> Text {
       :drop(id) => timeline.is_drop(old state, state, id)
       :report(at, report) => state.filed_report(at) == report
       :delay(delay) => state.delay == delay
-      :speed(speed) => state.speed == speed
+      :speed(speed) => state.speed() == speed
       :skip(to) => state.now == to
     }
   }
 
   // Each of the clock's settings is changed only by its own command.
   claim command is :skip(_) or state.now == (old state).now
-  claim command is :speed(_) or state.speed == (old state).speed
+  claim command is :speed(_) or state.speed() == (old state).speed()
   claim command is :delay(_) or state.delay == (old state).delay
 
   // The number in the reply is the one that the new step has.

@@ -329,7 +329,7 @@ fn rehearse(seed: u64, delay: timeline.Delay, length: Int, draws_sequences: Bool
     before = copy state
     if rng.below(5) == 0 {  // A second goes by.
       model.now += model.speed / 60
-      _ = state.pass(state.speed / 60, state.clock())
+      _ = state.pass(state.speed() / 60, state.clock())
     } else {
       member = draw_member(edit rng)
       (line, expected) = model.try_something(member, edit rng)

@@ -207,6 +207,7 @@ test "mission time ignores the machine's date, and stands still while held or do
     wait(1h)
     start([])
     reconnect()
+    expect ask("ivy", "SPEED 6") == "OK"
     wait(12s)
     expect ask("ivy", "SPEED 0") == "OK"
     wait(1m)

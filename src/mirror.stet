@@ -82,7 +82,7 @@ fn summary_line(state: Timeline, rows: [Row]) -> Text {
     " trouble-sent={in_trouble.size - editable} trouble-editable={editable}"
   }
 
-  "NOW {minutes.format(state.now)} speed={state.speed} delay={minutes.format(state.delay)}"
+  "NOW {minutes.format(state.now)} speed={state.speed()} delay={minutes.format(state.delay)}"
     + " sent-through={minutes.format(state.sent_through())}"
     + " predicted {level_fields(forecast.levels_now(rows, state.now))}{trouble}"
 }

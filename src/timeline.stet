@@ -21,18 +21,25 @@ pub type Delay = Minute where it >= 1
 // How many mission seconds pass in a real one. At 0, the clock is held.
 pub type Speed = Int where 0 <= it <= 3_600
 
+const speed_key = 0
+
 pub type Timeline {
   pub readonly now: Minute = 0,
-  pub readonly speed: Speed = 0,
   pub readonly delay: Delay = 20,  // How long light takes, one way.
   pub readonly steps: store.Table<Minute, Step> = store.Table(max_rows: max_steps),
   // These are private, since they include the reports that are still on their way.
   reports: store.Table<Minute, Report> = store.Table(max_rows: max_reports),
   next_id: StepId = 1,
   pub readonly revision: Size = 0,  // This counts the saved changes, so consoles can wait for one.
+  // The speed isn't saved, so the server always starts with the clock held, even if it can't write.
+  // Only a table can be unsaved, and this one has at most the row `speed_key`.
+  speed_setting: store.Table<Int, Speed, store.Unsaved> = store.Table(),
 }
 
-pub Timeline is store.Tables { may edit }
+pub Timeline is store.Tables {
+  may edit
+  removed = ["speed"]
+}
 
 pub Timeline is saved_state.Stored {
   fn add_to_change(before: Timeline, edit after: Timeline, edit _tx: saved_state.Tx) {
@@ -561,12 +568,15 @@ pub fn Timeline.file_report(edit self, at: Minute, report: Report) {
 
 pub data MissionClock { now: Minute, speed: Speed }
 
-pub fn Timeline.clock(self) -> MissionClock { MissionClock { now: @now, speed: @speed } }
+pub fn Timeline.speed(self) -> Speed { @speed_setting.get(speed_key) else 0 }
+
+pub fn Timeline.clock(self) -> MissionClock { MissionClock { now: @now, speed: @speed() } }
 
 pub fn Timeline.set_speed(edit self, speed: Speed) {
-  claim identical(self, Timeline { ..old self, speed })
+  claim @speed() == speed
+  claim identical(self, Timeline { ..old self, speed_setting: @speed_setting })
 
-  @speed = speed
+  @speed_setting.put(speed_key, speed)
 }
 
 pub fn Timeline.skip_to(edit self, minute: Minute) {
@@ -580,17 +590,19 @@ pub fn Timeline.skip_to(edit self, minute: Minute) {
 // Adds minutes that were counted from `from`, and returns the new clock. They don't count if an
 // instructor has set the clock since. It's held when it reaches the last minute.
 pub fn Timeline.pass(edit self, elapsed: Size, from: MissionClock) -> MissionClock? {
-  claim if from.speed > 0 and old @now == from.now and old @speed == from.speed {
+  claim if from.speed > 0 and old @now == from.now and (old self).speed() == from.speed {
     now = min(from.now + elapsed, minutes.last_minute)
     speed = if now == minutes.last_minute { 0 } else { from.speed }
-    identical(self, Timeline { ..old self, now, speed }) and result == MissionClock { now, speed }
+    identical(self, Timeline { ..old self, now, speed_setting: @speed_setting })
+      and @speed() == speed
+      and result == MissionClock { now, speed }
   } else {
     identical(self, old self) and result is none
   }
 
-  if @speed == 0 or @clock() != from { return none }
+  if @speed() == 0 or @clock() != from { return none }
   @now = min(@now + elapsed, minutes.last_minute)
-  if @now == minutes.last_minute { @speed = 0 }
+  if @now == minutes.last_minute { @set_speed(0) }
   @clock()
 }
 

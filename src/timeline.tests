@@ -146,7 +146,7 @@ test "the clock is held at the last minute" {
   state.set_speed(3_600)
   state.skip_to(minutes.last_minute - 1)
   _ = state.pass(60, state.clock())
-  expect state.now == minutes.last_minute and state.speed == 0
+  expect state.now == minutes.last_minute and state.speed() == 0
 }
 
 test "a step can't be moved from or to a minute that's out of reach, nor dropped there" {
