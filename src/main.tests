@@ -1155,3 +1155,12 @@ test "a disk that fails and recovers, with no restart, leaves the speed alone" {
     expect shown_clock() == "0:10 speed=60"
   })
 }
+
+test "an instructor who overwrites another's report is told what it said" {
+  with_server(() => {
+    expect ask("ann", "ADD 0:30 sample") == "OK 1"
+    for line in ["SKIP 0:30", "REPORT 0:30 failed 320 1900"] { expect ask("ivy", line) == "OK" }
+    expect ask("jo", "LOGIN jo-0123456789abcdef") == "OK jo instructor"
+    expect ask("jo", "REPORT 0:30 done 750 1600") == "OK replaced failed 320 1900"
+  })
+}
