@@ -1,4 +1,5 @@
 // Carries out a member's command, if their role allows it.
+import ./forecast { Report }
 import ./protocol { Command }
 import ./refusal { Refusal }
 import ./team { Member, Role }
@@ -25,6 +26,10 @@ spec fn is_fair(state: Timeline, member: Member, command: Command) -> Bool {
     (:instructor, :skip(to)) => to >= state.now
     else => false
   }
+}
+
+spec fn quotes(reply: Str, report: Report) -> Bool {
+  reply == "OK replaced {report.outcome.name} {report.levels.battery} {report.levels.free_memory}"
 }
 
 // Returns the reply.
@@ -82,6 +87,22 @@ pub fn run(edit state: Timeline, member: Member, command: Command) -> Text {
   claim every minute: Minute {
     state.filed_report(minute) == (old state).filed_report(minute)
       or (command is :report(at, _) and at == minute)
+  }
+
+  // No command does away with a report unless its reply says what that report held.
+  claim every minute: Minute {
+    if (old state).filed_report(minute) is some(lost) and state.filed_report(minute) != lost {
+      succeeds and quotes(result, lost)
+    }
+  }
+
+  // A report is quoted even if the new one is the same, and a first report gets a plain OK.
+  claim if succeeds and command is :report(at, _) {
+    if (old state).filed_report(at) is some(earlier) {
+      quotes(result, earlier)
+    } else {
+      result == "OK"
+    }
   }
 
   if member.role != role_for(command) { fail Refusal.needs_role(role_for(command)) }

@@ -139,8 +139,9 @@ fn Model.report(edit self, at: Int, reading: Reading) -> Text {
   if at > @now { return "future" }
   if @reports.has(at) and at + @delay <= @now { return "confirmed" }
   if @steps.any(step => step.at == at) != (reading.outcome != "idle") { return "outcome" }
+  replaced = @reports.get(at).map(was => " replaced {was.outcome} {was.battery} {was.free}") else ""
   @reports[at] = reading
-  "OK"
+  "OK{replaced}"
 }
 
 fn Model.set_delay(edit self, delay: Int) -> Text {
@@ -320,7 +321,8 @@ fn Screen.refresh(edit self, state: Timeline) {
   }
 }
 
-// Returns the first words of the answers that came up, with those to a DELAY marked.
+// Returns the first words of the answers that came up, with those to a DELAY marked, and
+// "OK replaced" if a report was.
 fn rehearse(seed: u64, delay: timeline.Delay, length: Int, draws_sequences: Bool) -> Set<Text> {
   var rng = random.new(seed), model = Model { delay, draws_sequences }, state = timeline.empty()
   var quick = Screen {}, slow = Screen {}, answers = Set<Text>()
@@ -334,6 +336,7 @@ fn rehearse(seed: u64, delay: timeline.Delay, length: Int, draws_sequences: Bool
       member = draw_member(edit rng)
       (line, expected) = model.try_something(member, edit rng)
       expect (line, answer_to(edit state, member, line)) == (line, expected)
+      if expected.starts_with("OK replaced ") { answers.add("OK replaced") }
       answers.add(
         if line.starts_with("DELAY") { "DELAY {expected}" } else { "{expected.cut(' ').0}" }
       )
@@ -369,7 +372,7 @@ test "so does any rehearsal with sequences" (seed: u64, delay: ShortDelay) {
 test "a long rehearsal agrees with the model on every kind of answer" {
   (seed, delay) = each((u64(1), 1), (u64(2), 7), (u64(3), 45))
   expect rehearse(seed, delay, 700, each(false, true)).keys().sorted() == [
-    "DELAY OK", "DELAY confirmed", "DELAY forbidden", "DELAY sent", "OK", "battery", "confirmed",
-    "forbidden", "future", "memory", "missing", "outcome", "past", "taken", "too-late",
+    "DELAY OK", "DELAY confirmed", "DELAY forbidden", "DELAY sent", "OK", "OK replaced", "battery",
+    "confirmed", "forbidden", "future", "memory", "missing", "outcome", "past", "taken", "too-late",
   ]
 }

@@ -576,9 +576,10 @@ test "a correction that races its report's arrival is either in time or refused"
     for line in ["SKIP 0:24", "REPORT 0:05 idle 400 700"] { expect ask("ivy", line) == "OK" }
     (corrected, skipped) = race_instructors("REPORT 0:05 idle 500 800", "SKIP 0:25")
     expect skipped == "OK"
-    expect corrected == "OK" or corrected.starts_with("ERR confirmed")
+    is_in_time = corrected == "OK replaced idle 400 700"
+    expect is_in_time or corrected.starts_with("ERR confirmed")
 
-    levels = if corrected == "OK" { "battery=500 free=800" } else { "battery=400 free=700" }
+    levels = if is_in_time { "battery=500 free=800" } else { "battery=400 free=700" }
     expect updates("bo").filter(line => line.starts_with("AT"))
       == ["AT 0:05 confirmed outcome=idle reported {levels}"]
   })
@@ -1162,5 +1163,20 @@ test "an instructor who overwrites another's report is told what it said" {
     for line in ["SKIP 0:30", "REPORT 0:30 failed 320 1900"] { expect ask("ivy", line) == "OK" }
     expect ask("jo", "LOGIN jo-0123456789abcdef") == "OK jo instructor"
     expect ask("jo", "REPORT 0:30 done 750 1600") == "OK replaced failed 320 1900"
+  })
+}
+
+test "when two instructors report a minute at once, the later is told what the earlier said" {
+  with_server(() => {
+    expect ask("ivy", "SKIP 0:05") == "OK"
+    _ = updates("bo")
+    (ivys, jos) = race_instructors("REPORT 0:05 idle 400 700", "REPORT 0:05 idle 500 800")
+    expect (ivys, jos) == ("OK", "OK replaced idle 400 700")
+      or (ivys, jos) == ("OK replaced idle 500 800", "OK")
+    expect updates("bo").is_empty()
+
+    levels = if ivys == "OK" { "battery=500 free=800" } else { "battery=400 free=700" }
+    expect shared_update("ivy", "SKIP 0:25", "OK")[0]
+      == "AT 0:05 confirmed outcome=idle reported {levels}"
   })
 }
