@@ -32,6 +32,8 @@
 14. Every console is shown a new delay, and once it's acknowledged, a crash doesn't lose it.
 15. Every step whose minute has come can be reported, however many other reports there are.
 16. After a restart, the mission time doesn't move until an instructor moves it.
+17. An `OK` never hides that a report was replaced, and no planner learns anything of either report
+    before it's due.
 
 ## Other rules
 - The battery, the memory and the cost of each step are README.md's invented numbers. Sunlight

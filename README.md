@@ -133,7 +133,11 @@ rehearsal holds 4,000 reports or more, of any kind.
 A step is **editable** while its time is later than `sent-through`, and **sent** from then on. That's
 the clock plus the delay, or the last minute of a sequence that has been sent, if that's later. A
 report arrives one delay after its minute, and only then is that minute **confirmed**. Until then
-nobody is shown it, and the instructor can replace it.
+it's on nobody's timeline, and any instructor can replace it.
+
+A `REPORT` that replaces one says what it replaced, as in `OK replaced failed 320 1900`. That's so
+whoever filed the old one, and even if the two are the same. Only the sender is told, and there's no
+update.
 
 A console is sent the whole timeline when it signs in, and then whatever changes:
 
@@ -177,6 +181,8 @@ These hold for today's commands:
 - An accepted command does what it says. An edit acts on its step, or on all of its sequence, and
   leaves the other steps alone. `ADD` and `SEQUENCE` reply with the new number, and a report is kept
   as it was given.
+- No command does away with a report unless its reply says what that report held. A `REPORT` gets a
+  plain `OK` only if it's the first for its minute.
 - A planner's command changes only the plan, and an instructor's never adds, moves or drops a step.
   No command but `SKIP` sets the time, none but `SPEED` the speed, and none but `DELAY` the delay.
 - A tick of the clock leaves the plan, the filed reports and the delay alone, and never moves a clock

@@ -111,11 +111,16 @@ pub fn run(edit state: Timeline, member: Member, command: Command) -> Text {
     :sequence(at, cues) => return "OK {state.add_sequence(member.name, at, cues)}"
     :move(id, to) => state.move_step(id, to)
     :drop(id) => state.drop_step(id)
-    :report(at, report) => state.file_report(at, report)
+    :report(at, report) => return reply_to_report(state.file_report(at, report))
     :delay(delay) => state.set_delay(delay)
     :speed(speed) => state.set_speed(speed)
     :skip(to) => state.skip_to(to)
   }
 
   "OK"
+}
+
+fn reply_to_report(replaced: Report?) -> Text {
+  report = replaced else return "OK"
+  "OK replaced {report.outcome.name} {report.levels.battery} {report.levels.free_memory}"
 }

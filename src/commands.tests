@@ -256,8 +256,10 @@ fn Model.try_instructing(edit self, edit rng: random.Rng) -> (Text, Text) {
       ("SKIP {clock(to)}", @skip(to))
     }
     else => {
-      // A report is drawn near one of its two deadlines: its own minute, or its arrival.
-      at = max(@now - [0, @delay][rng.below(2)] + 2 - rng.below(6), 0)
+      // A report is drawn near one of its two deadlines: its own minute, or its arrival. Few of
+      // those would replace one, so a third are for the latest minute that has been reported.
+      near_deadline = max(@now - [0, @delay][rng.below(2)] + 2 - rng.below(6), 0)
+      at = if rng.below(3) == 0 { @reports.keys().max() else near_deadline } else { near_deadline }
       outcome = ["done", "failed", "idle"][rng.below(3)]
       reading = Reading { outcome, battery: rng.below(1001), free: rng.below(2001) }
       ("REPORT {clock(at)} {outcome} {reading.battery} {reading.free}", @report(at, reading))

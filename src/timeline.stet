@@ -544,9 +544,11 @@ pub spec fn Timeline.can_report(self, at: Minute, report: Report) -> Bool {
     and (report.outcome is not :idle or @reports.size() < 4_000 or @reports.row(at) is not none)
 }
 
-// A report may be filed as soon as its minute has come, and corrected until it arrives.
-pub fn Timeline.file_report(edit self, at: Minute, report: Report) {
+// A report may be filed as soon as its minute has come, and corrected until it arrives. Returns the
+// one that this replaces, which no planner may be shown.
+pub fn Timeline.file_report(edit self, at: Minute, report: Report) -> Report? {
   claim succeeds == (old self).can_report(at, report)
+  claim if succeeds { result == (old self).filed_report(at) }
   claim if succeeds {
     @reports.row(at) == report and @reports.differs_only_at(old @reports, at)
   }
@@ -561,7 +563,10 @@ pub fn Timeline.file_report(edit self, at: Minute, report: Report) {
 
   adds_idle_minute = report.outcome is :idle and not @reports.has(at)
   if adds_idle_minute and @reports.size() >= idle_cutoff { fail Refusal.full }
+
+  replaced = @reports.get(at)
   @reports.put(at, report)
+  replaced
 }
 
 // ## The clock

@@ -92,7 +92,7 @@ test "a shorter delay is refused for as long as it would make a sent step editab
 test "a longer delay is refused for as long as it would unconfirm a report" {
   var state = Timeline {}
   state.skip_to(35)
-  for at in [0, 10, 16] { state.file_report(at, reading(:idle, at, 0)) }
+  for at in [0, 10, 16] { _ = state.file_report(at, reading(:idle, at, 0)) }
   expect state.set_delay(each(26, 36, minutes.last_minute)) fails :would_unconfirm(10, 25)
   expect state.delay == 20
   state.set_delay(25)
@@ -104,10 +104,10 @@ test "a longer delay is refused for as long as it would unconfirm a report" {
 test "a report on its way is held back by a longer delay, and brought in by a shorter one" {
   var state = Timeline {}
   state.skip_to(19)
-  state.file_report(0, reading(:idle, 1, 1))
+  _ = state.file_report(0, reading(:idle, 1, 1))
   state.set_delay(40)
   state.skip_to(30)
-  state.file_report(0, reading(:idle, 2, 2))
+  _ = state.file_report(0, reading(:idle, 2, 2))
   state.set_delay(31)
   expect state.rows().is_empty()
 
@@ -181,11 +181,11 @@ test "a dropped step's number isn't used again" {
 test "a report confirms only its own minute, and predictions go on from the latest one" {
   var state = timeline_with([(30, :sample), (40, :turn(3)), (100, :turn(3))])
   state.skip_to(60)
-  state.file_report(40, reading(:done, 500, 100))
+  _ = state.file_report(40, reading(:done, 500, 100))
   expect state.rows().map(row => row.status is :confirmed(_)) == [false, true, false]
   expect state.levels() == [(750, 1600), (500, 100), (619, 400)]
 
-  state.file_report(30, reading(:failed, 900, 2000))
+  _ = state.file_report(30, reading(:failed, 900, 2000))
   expect state.levels() == [(900, 2000), (500, 100), (619, 400)]
 }
 
@@ -196,8 +196,8 @@ test "a report can be corrected until it arrives, and has to match the plan" {
   expect state.file_report(30, reading(:idle, 1, 1)) fails :outcome(30, true)
   expect state.file_report(31, reading(:done, 1, 1)) fails :outcome(31, false)
 
-  state.file_report(30, reading(:done, 1, 1))
-  state.file_report(30, reading(:done, 2, 2))
+  _ = state.file_report(30, reading(:done, 1, 1))
+  _ = state.file_report(30, reading(:done, 2, 2))
   state.skip_to(50)
   expect state.levels() == [(2, 2)]
   expect state.file_report(30, reading(:done, 3, 3)) fails :confirmed(30)
@@ -206,7 +206,7 @@ test "a report can be corrected until it arrives, and has to match the plan" {
 test "a plan in trouble can be eased and added to, but not made worse" {
   var state = timeline_with([(60, :sample)])
   state.skip_to(20)
-  state.file_report(0, reading(:idle, 400, 0))
+  _ = state.file_report(0, reading(:idle, 400, 0))
   expect state.levels() == [(400, 0), (270, -100)]
 
   expect state.add_step("ann", 50, :turn(1)) fails :battery(60, 31)
@@ -222,18 +222,18 @@ test "a plan in trouble can be eased and added to, but not made worse" {
 test "when the reports are full, one that's on its way can still be corrected" {
   var state = Timeline {}
   state.skip_to(idle_cutoff)
-  for at in 1..=idle_cutoff { state.file_report(at, reading(:idle, 1, 1)) }
+  for at in 1..=idle_cutoff { _ = state.file_report(at, reading(:idle, 1, 1)) }
   expect state.file_report(0, reading(:idle, 1, 1)) fails :full
-  state.file_report(idle_cutoff, reading(:idle, 2, 2))
+  _ = state.file_report(idle_cutoff, reading(:idle, 2, 2))
 }
 
 test "a step's report counts toward the limit on idle ones, and isn't held to it" {
   var state = timeline_with([(5_000, :sample), (5_001, :turn(3))])
   state.skip_to(5_001)
-  state.file_report(5_000, reading(:done, 1, 1))
-  for at in 1..idle_cutoff { state.file_report(at, reading(:idle, 1, 1)) }
+  _ = state.file_report(5_000, reading(:done, 1, 1))
+  for at in 1..idle_cutoff { _ = state.file_report(at, reading(:idle, 1, 1)) }
   expect state.file_report(0, reading(:idle, 1, 1)) fails :full
-  state.file_report(5_001, reading(each(:done, :failed), 1, 1))
+  _ = state.file_report(5_001, reading(each(:done, :failed), 1, 1))
   expect state.file_report(0, reading(:idle, 1, 1)) fails :full
   expect state.file_report(0, reading(:done, 1, 1)) fails :outcome(0, false)
 }
@@ -399,7 +399,7 @@ test "the delay can shorten under a sent sequence, as far as its first step" {
 fn is_allowed(make_edit: fn(edit Timeline)) -> Bool {
   var before = timeline_with([(60, :sample), (61, :sample)])
   before.skip_to(40)
-  for at in 20..=21 { before.file_report(at, reading(:idle, 900, 900)) }
+  for at in 20..=21 { _ = before.file_report(at, reading(:idle, 900, 900)) }
 
   var after = copy before
   make_edit(edit after)
