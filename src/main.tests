@@ -1180,3 +1180,13 @@ test "when two instructors report a minute at once, the later is told what the e
       == "AT 0:05 confirmed outcome=idle reported {levels}"
   })
 }
+
+test "the NOW line warns of a flat battery, though the step that drained it is past" {
+  with_server(() => {
+    for (id, at) in [(1, "0:30"), (2, "0:45")] { expect ask("ann", "ADD {at} sample") == "OK {id}" }
+    expect ask("ivy", "SKIP 0:50") == "OK"
+    expect shared_update("ivy", "REPORT 0:30 done 100 1600", "OK").last()
+      == "NOW 0:50 speed=0 delay=0:20 sent-through=1:10 predicted battery=-110 free=1300"
+        + " trouble=battery"
+  })
+}
