@@ -50,6 +50,13 @@ fn label_of(step: Planned) -> Text {
   " step={step.id}{sequence} by={step.author} action={step.action}"
 }
 
+fn warning(lacks_battery: Bool, lacks_memory: Bool) -> Text {
+  var troubles = List<Str>()
+  if lacks_battery { troubles.push("battery") }
+  if lacks_memory { troubles.push("memory") }
+  if troubles.is_empty() { "" } else { " trouble={troubles.join(",")}" }
+}
+
 fn Model.view(self) -> View {
   var view = View {}, battery = 1000, free = 2000, levels_now = "", stuck = 0, fixable = 0
   sent_through = @sent_through()
@@ -69,20 +76,18 @@ fn Model.view(self) -> View {
       short = (max(300 - battery, 0), if step.data_size > 0 { max(-free, 0) } else { 0 })
       view.shortfalls[step.id] = short
 
-      var troubles = List<Str>()
-      if short.0 > 0 { troubles.push("battery") }
-      if short.1 > 0 { troubles.push("memory") }
       is_sent = minute <= sent_through
-      if minute > @now and not troubles.is_empty() {
+      if minute > @now and short != (0, 0) {
         if is_sent { stuck += 1 } else { fixable += 1 }
       }
 
       view.lines[clock(minute)] = "{if is_sent { "sent" } else { "editable" }}{label}"
-        + " predicted battery={battery} free={free}"
-        + (if troubles.is_empty() { "" } else { " trouble={troubles.join(",")}" })
+        + " predicted battery={battery} free={free}{warning(short.0 > 0, short.1 > 0)}"
     }
 
-    if minute == @now { levels_now = "battery={battery} free={free}" }
+    if minute == @now {
+      levels_now = "battery={battery} free={free}{warning(battery < 300, free < 0)}"
+    }
   }
 
   view.lines["NOW"] =
