@@ -145,7 +145,7 @@ A console is sent the whole timeline when it signs in, and then whatever changes
 |-|-|
 | `AT TIME …` | Replaces the line for that minute. The levels are those after its step. `trouble=` marks a step that's predicted to go below the reserve or overflow the memory |
 | `GONE TIME` | That minute no longer has a step |
-| `NOW TIME …` | Ends each update, with the clock and the levels predicted for this minute. If future steps are in trouble, it counts those that are sent and those that are still editable |
+| `NOW TIME …` | Ends each update, with the clock and the levels predicted for this minute. Those are followed by `trouble=battery` if its battery is below 300, `trouble=memory` if its `free` is negative, or `trouble=battery,memory` for both. If future steps are in trouble, it then counts those that are sent and those that are still editable |
 | `BYE reason` | The server is closing the connection |
 
 ## What's proved

@@ -95,8 +95,15 @@ fn levels_at(at: Minute, previous: Row?) -> Levels {
   row.levels().after_waiting(at - row.at)
 }
 
-// How far a step is predicted to go below the battery's reserve, and beyond the memory.
+// How far a prediction goes below the battery's reserve, and beyond the memory.
 pub data Shortfall { battery: Int = 0, memory: Int = 0 }
+
+pub fn shortfall_of(levels: Levels) -> Shortfall {
+  Shortfall {
+    battery: max(craft.battery_reserve - levels.battery, 0),
+    memory: max(-levels.free_memory, 0),
+  }
+}
 
 pub spec fn Row.is_below_reserve(self) -> Bool {
   @step is not none and @status is not :confirmed(_) and @levels().battery < craft.battery_reserve
@@ -135,11 +142,8 @@ pub fn Row.shortfall(self) -> Shortfall {
   if @status is :confirmed(_) { return Shortfall {} }
 
   // A step that stores nothing can't overflow the memory, however full that is.
-  stores_data = step.action.data_size() > 0
-  Shortfall {
-    battery: max(craft.battery_reserve - @levels().battery, 0),
-    memory: if stores_data { max(-@levels().free_memory, 0) } else { 0 },
-  }
+  shortfall = shortfall_of(@levels())
+  if step.action.data_size() > 0 { shortfall } else { Shortfall { ..shortfall, memory: 0 } }
 }
 
 pub spec fn repeats_no_step(rows: [Row]) -> Bool {

@@ -76,15 +76,16 @@ fn prediction_fields(levels: Levels, shortfall: Shortfall) -> Text {
 fn summary_line(state: Timeline, rows: [Row]) -> Text {
   in_trouble = rows.filter(row => row.at > state.now and row.shortfall() != (Shortfall {}))
   editable = in_trouble.count(row => row.status is :editable(_))
-  trouble = if in_trouble.is_empty() {
+  counts = if in_trouble.is_empty() {
     ""
   } else {
     " trouble-sent={in_trouble.size - editable} trouble-editable={editable}"
   }
 
+  levels = forecast.levels_now(rows, state.now)
   "NOW {minutes.format(state.now)} speed={state.speed()} delay={minutes.format(state.delay)}"
     + " sent-through={minutes.format(state.sent_through())}"
-    + " predicted {level_fields(forecast.levels_now(rows, state.now))}{trouble}"
+    + " {prediction_fields(levels, forecast.shortfall_of(levels))}{counts}"
 }
 
 fn step_fields(step: Step) -> Text {
