@@ -1190,3 +1190,64 @@ test "the NOW line warns of a flat battery, though the step that drained it is p
         + " trouble=battery"
   })
 }
+
+fn replace_a_report_twice() {
+  for (id, at) in [(1, "0:30"), (2, "0:45"), (3, "3:00")] {
+    expect ask("ann", "ADD {at} sample") == "OK {id}"
+  }
+
+  expect ask("ivy", "SKIP 0:30") == "OK"
+  expect ask("jo", "LOGIN jo-0123456789abcdef") == "OK jo instructor"
+  for name in ["ann", "bo", "ivy", "jo"] { _ = updates(name) }
+
+  expect exchange("ivy", "REPORT 0:30 failed 320 1900\n") == ["OK"]
+  correction = "REPORT 0:30 done 100 100\n"
+  expect exchange("jo", correction) == ["OK replaced failed 320 1900"]
+  expect exchange("ivy", correction) == ["OK replaced done 100 100"]
+  expect exchange("ann", correction) == ["ERR forbidden that command is for instructors"]
+  for name in ["ann", "bo", "ivy", "jo"] { expect updates(name).is_empty() }
+}
+
+fn run_short_of_battery_and_memory() {
+  summary = "NOW 0:50 speed=0 delay=0:20 sent-through=1:10 predicted battery=-110 free=-200"
+    + " trouble=battery,memory"
+  expect shared_update("ivy", "SKIP 0:50", "OK").last()
+    == "{summary} trouble-sent=0 trouble-editable=1"
+  expect shared_update("ann", "MOVE 3 7:00", "OK").last() == summary
+}
+
+fn wait_for_the_levels_to_recover() {
+  for (now, rest) in [
+    ("1:29", "1:49 predicted battery=-32 free=-5 trouble=battery,memory"),
+    ("1:30", "1:50 predicted battery=-30 free=0 trouble=battery"),
+    ("4:14", "4:34 predicted battery=298 free=820 trouble=battery"),
+    ("4:15", "4:35 predicted battery=300 free=825"),
+  ] {
+    expect shared_update("ivy", "SKIP {now}", "OK")
+      == ["NOW {now} speed=0 delay=0:20 sent-through={rest}"]
+  }
+}
+
+fn restart_at_full_speed(stop: Stop) {
+  expect ask("ivy", "SPEED 3600") == "OK"
+  stop_server(stop)
+  start([])
+  wait(3s)
+  lines = whole_timeline()
+  expect lines[2].starts_with("AT 7:00 editable step=3 ")
+  expect lines[3] == "NOW 4:15 speed=0 delay=0:20 sent-through=4:35 predicted battery=300 free=825"
+
+  reconnect()
+  expect ask("ivy", "SPEED 60") == "OK"
+  wait(5.5s)
+  expect shown_clock() == "4:20 speed=60"
+}
+
+test "a replaced report leaves the spacecraft short, it recovers, and a restart holds the clock" {
+  with_server(() => {
+    replace_a_report_twice()
+    run_short_of_battery_and_memory()
+    wait_for_the_levels_to_recover()
+    restart_at_full_speed(each(Stop.all))
+  })
+}
