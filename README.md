@@ -92,7 +92,11 @@ At 0:40, with a sent step at 0:55 and a confirmed report for 0:15:
     > DELAY 0:26
     ERR confirmed the report for 0:15 has already arrived, so for now the delay can be at most 0:25
 
-Move the clock on and try again. To begin a later attempt, `SKIP` first and then set the delay.
+To get the delay that you want, **accept the one that the refusal names, move the clock on a minute,
+and ask again,** as often as it takes. Here that's `DELAY 0:15`, `SKIP 0:41` and `DELAY 0:14`. It may
+gain nothing while every minute has a step or a report.
+
+To begin a later attempt, `SKIP` first and then set the delay.
 
 ## The spacecraft
 

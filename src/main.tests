@@ -1251,3 +1251,16 @@ test "a replaced report leaves the spacecraft short, it recovers, and a restart 
     restart_at_full_speed(each(Stop.all))
   })
 }
+
+test "on a busy plan, the delay that a refusal names leads to the one that was wanted" {
+  with_server(() => {
+    for at in 25..=600 by 5 {
+      expect ask("ann", "ADD {minutes.format(at)} photo 1") == "OK {at / 5 - 4}"
+    }
+
+    expect ask("ivy", "SKIP 0:09") == "OK"
+    expect ask("ivy", "DELAY 0:15")
+      == "ERR sent the step at 0:25 has already left, so for now the delay has to be at least 0:16"
+    for line in ["DELAY 0:16", "SKIP 0:10", "DELAY 0:15"] { expect ask("ivy", line) == "OK" }
+  })
+}

@@ -125,6 +125,57 @@ test "the longest delay sends even a step at the last minute, for good" {
     == Refusal.would_recall(minutes.last_minute, minutes.last_minute - state.now)
 }
 
+// Follows README.md's advice for a refused delay, as each step is reported at its minute. Returns
+// whether the delay is accepted before the clock has been moved on more than `patience` minutes.
+fn Timeline.work_toward(edit self, wanted: Delay, patience: Int) -> Bool {
+  for _ in 0..=patience {
+    refusal = refusal_of(() => @set_delay(wanted)) else return true
+    match refusal {
+      :would_recall(_, named) | :would_unconfirm(_, named) => @set_delay(named)
+      else => panic("it names no delay")
+    }
+
+    @report_next_minute()
+  }
+
+  false
+}
+
+fn Timeline.report_next_minute(edit self) {
+  @skip_to(@now + 1)
+  if @steps.has(@now) { _ = @file_report(@now, reading(:done, 900, 900)) }
+}
+
+// It has a step every `gap` minutes from 0:25 to 5:00, and each has been reported up to `now`.
+fn busy_timeline(gap: Int, now: Minute) -> Timeline {
+  var state = Timeline {}
+  for at in 25..=300 {
+    if (at - 25) % gap == 0 { _ = state.add_step("ann", at, :turn(3)) }
+  }
+
+  while state.now < now { state.report_next_minute() }
+  state
+}
+
+type Gap = Int where 2 <= it <= 10
+type EarlyMinute = Int where 0 <= it <= 90
+type NearbyDelay = Int where 1 <= it <= 60
+
+test "accepting each refusal's delay reaches the wanted one, if some minutes are empty" (
+  gap: Gap,
+  now: EarlyMinute,
+  wanted: NearbyDelay,
+) {
+  var state = busy_timeline(gap, now)
+  expect state.work_toward(wanted, patience: 2 * (wanted - 20).abs())
+}
+
+test "accepting each refusal's delay gains nothing while every minute has a step and a report" {
+  var state = busy_timeline(1, 60)
+  expect not state.work_toward(each(15, 25), patience: 60)
+  expect state.delay == 20
+}
+
 test "a tick that was counted before the speed changed doesn't move the clock" {
   var state = Timeline {}
   state.set_speed(each(0, 1))
