@@ -1,14 +1,5 @@
 # Notes
 
-## Open questions for the owner
-1. Should a `DELAY` be refused if it would make a sent step editable again? The ticket has it get `OK`,
-   with `sent-through` worked out afresh, but that would break rule 1. For now it's `ERR sent`. So after
-   a mistyped `DELAY 20:00` sends a step at 10:00, the delay can only come down as the clock nears that
-   step. The other way is to accept it, and hold `sent-through` at the last step that was sent.
-2. Should a `DELAY` be refused if it would put a confirmed report back on its way? That would hide the
-   report and let it be replaced, against rule 2. For now it's `ERR confirmed`, until the clock has
-   moved on far enough. The other way is to accept it, and exempt the reports that have arrived.
-
 ## Rules that must always hold
 1. Nobody adds, moves or drops a step at a moment that a command can no longer reach, and a step
    that has been sent never becomes editable again.
@@ -29,7 +20,7 @@
     change, and no crash keeps part of one.
 12. Every rule that holds for single steps holds with sequences.
 13. A change of delay adds, moves and drops no step, and leaves the time and the speed as they were.
-14. Every console is shown a new delay, and once it's acknowledged, a crash doesn't lose it.
+14. Every console ends on the delay in force, and once that's acknowledged, a crash doesn't lose it.
 15. Every step whose minute has come can be reported, however many other reports there are.
 16. After a restart, the mission time doesn't move until an instructor moves it.
 17. An `OK` never hides that a report was replaced, and no planner learns anything of either report
@@ -58,8 +49,9 @@
   one reopens the empty minutes that it brings within reach, and confirms at once any report that it
   makes due. A longer one sends at once the steps that it puts out of reach, and holds back the reports
   that are on their way, which can be replaced for that much longer.
-- A `DELAY` is refused only if it would make a sent step editable, or a confirmed minute unconfirmed.
-  The refusal gives the nearest delay that would be accepted. A report on its way never causes one.
+- A `DELAY` is `ERR sent` if it would make a sent step editable, and `ERR confirmed` if it would make a
+  confirmed minute unconfirmed. The refusal gives the nearest delay that would be accepted. A report on
+  its way never causes one.
 - Reports may be filed in any order. One for an earlier minute never overrides a later one.
 - Replies aren't slowed to hide a save, so a planner who times them can tell that a report was
   filed, though not what it holds.

@@ -80,8 +80,8 @@ A sampling attempt takes several steps, which can be planned as one sequence. In
 
 An instructor may send `DELAY` at any time, whether the clock is held or running. It takes effect at
 once: `sent-through` is worked out from the new delay, and a report arrives one new delay after its
-minute, even if it was already on its way. Every console gets one update, unless the delay is the one
-already in force.
+minute, even if it was already on its way. Every console ends on the delay in force, though changes
+that come close together may share one update. Setting the delay that's already in force makes none.
 
 So a longer delay may send steps, and a shorter one may confirm reports. **Neither can be taken back.**
 A `DELAY` is refused if it would make a sent step editable, or put a confirmed report back on its way.
@@ -218,7 +218,8 @@ These hold for the timeline that the server works out for consoles, where each r
 
 - Signing in, the role that it gives, and a connection's time limits.
 - Parsing, including how waits space a sequence's steps.
-- Which refusal is given, and the delay that it suggests.
+- Which refusal is given, the delay that it suggests, and the advice on reaching the one that you want.
+- That the store has room for a report on each of 2,000 steps, on top of 4,000 `idle` ones.
 - The pace of the running clock, including when a `SKIP` or `SPEED` comes during a tick.
 - The text of the lines, including the `trouble=` marks and every field of the `NOW` line, and that
   consoles stay in step.
@@ -230,4 +231,5 @@ The tests compare random rehearsals with an independent model, with and without 
 delays that start at up to 90 minutes and change along the way, two planners, two instructors, a
 running clock and commands from the wrong role. They compare the clock with a perfect one, under
 random speeds and skips. They also simulate races and disk faults, run the built server with a full
-timeline and 100 consoles, and open a rehearsal that was saved before there were sequences.
+timeline and 100 consoles, and open two rehearsals that earlier builds saved: one from before there
+were sequences, and one with 4,000 reports and a running clock.
