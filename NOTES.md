@@ -66,8 +66,8 @@
   drops the part of a real second that had gone, and keeps the part of a mission minute. A `SKIP` to
   a later minute, or a restart, begins its minute afresh. A `DELAY` drops no part of either.
 - A rehearsal holds 2,000 steps, sent ones included. A line may have 512 bytes.
-- A rehearsal that any earlier build saved still opens. After that, a build that saved the speed may
-  refuse it.
+- A rehearsal that any earlier build saved still opens. After that, a build that saved the speed
+  refuses it, so going back takes a copy of the folder from before the upgrade.
 - A name is 1 to 32 ASCII letters, digits, `-` or `_`. The server exits with 2 if one isn't, or if no
   instructor is named, or one who has no token.
 - A connection has 60 seconds to sign in, and one try. After that it may stay silent for ever, a

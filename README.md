@@ -200,8 +200,9 @@ These hold for the timeline that the server works out for consoles, where each r
 - The levels that are worked out for each row, and for the current minute, are right. They start from
   the last confirmed minute up to that one, or else from a fresh spacecraft, and follow the numbers
   under "The spacecraft" a minute at a time.
-- A report on its way is secret. Filing it makes no update. It makes no difference to a planner's
-  reply, to any `AT`, `GONE` or `NOW` line, or to whether a `DELAY` is accepted.
+- A report on its way is secret from planners. Filing or replacing it makes no update. It makes no
+  difference to a planner's reply, to any `AT`, `GONE` or `NOW` line, or to whether a `DELAY` is
+  accepted.
 
 ### Where the proofs stop
 
