@@ -1,14 +1,15 @@
 # Notes
 
 ## Rules that must always hold
-1. Nobody adds, moves or drops a step at a moment that a command can no longer reach, and a step
-   that has been sent never becomes editable again.
+1. Nobody adds, moves or drops a step at a moment that a command can no longer reach under the delay
+   in force, and a step that has been sent never becomes editable again.
 2. A number that is labeled confirmed is one that the instructor reported, and it never changes.
-3. No planner learns anything from a report before light could have brought it home.
+3. No planner learns anything from a report, even one that is later replaced, before light could have
+   brought it home under the delay in force.
 4. No edit drains the predicted battery below its reserve or overflows the memory, at that step or
    at any later one. Where a report has already done so, no edit makes it worse.
-5. Every console is shown the same plan, predicted from the reports that have arrived, with each
-   step that is in trouble marked.
+5. Every console ends on the delay in force, and is shown the same plan, predicted from the reports
+   that have arrived, with each step that is in trouble marked.
 6. Only planners change the plan, and only instructors report or move the clock.
 7. Nothing that the server has acknowledged or shown is lost in a crash, except the speed.
 8. A step keeps its author's name and its number, and a number is never used again.
@@ -18,61 +19,49 @@
     them, and either all are editable or none is.
 11. A sequence is added, moved or dropped whole or not at all. No update shows part of such a
     change, and no crash keeps part of one.
-12. Every rule that holds for single steps holds with sequences.
-13. A change of delay adds, moves and drops no step, and leaves the time and the speed as they were.
-14. Every console ends on the delay in force, and once that's acknowledged, a crash doesn't lose it.
-15. Every step whose minute has come can be reported, however many other reports there are.
-16. After a restart, the mission time doesn't move until an instructor moves it.
-17. An `OK` never hides that a report was replaced, and no planner learns anything of either report
-    before it's due.
+12. A change of delay adds, moves and drops no step, and leaves the time and the speed as they were.
+13. Every step whose minute has come can be reported, however many other reports there are.
+14. After a restart, the mission time doesn't move until an instructor moves it.
+15. An `OK` never hides that a report was replaced.
 
 ## Other rules
-- The battery, the memory and the cost of each step are README.md's invented numbers. Sunlight
-  refills the battery and the downlink empties the memory, both at a steady rate.
+
+### Planning
 - Any planner may move or drop any step or sequence.
-- Planners may add to a plan that a report has put in trouble, if each new step is safe itself and
-  no other step is left shorter than it was.
-- A step in trouble may be moved to a minute where it's still in trouble, but no deeper.
-- An edit of a sequence is judged only by the finished plan, and each step against its own old
-  shortfall. So a move that helps three steps and puts the fourth deeper in trouble is refused.
+- An edit of a sequence judges each step against its own old shortfall. So a move that helps three
+  steps and puts the fourth deeper in trouble is refused.
 - `taken` is about the earliest minute that clashes. It names the sequence if that's a waiting minute.
 - A `MOVE` that would make a sequence begin before 0:00 is `too-late`.
+- Steps that have been sent still count toward the limit of 2,000.
+
+### Predictions and reports
 - Predictions assume that every step runs in full, even one in trouble, so a level may be negative.
-- A turn stores nothing, so it's never in trouble for memory.
-- A past step with no report of its own keeps its prediction and any `trouble=` mark, but the `NOW`
-  line counts only the steps after the current minute.
-- A report confirms only the step at its own minute. Earlier steps, even in the same sequence, stay
-  `sent` until each has its own report.
-- A report sets off at the start of its minute, though it gives the levels at the end. With a delay
-  of 0:20, the report for 0:30 arrives at 0:50.
-- Rules 1 and 3 go by the delay that's in force, which an instructor may change at any time. A shorter
-  one reopens the empty minutes that it brings within reach, and confirms at once any report that it
-  makes due. A longer one sends at once the steps that it puts out of reach, and holds back the reports
-  that are on their way, which can be replaced for that much longer.
-- A `DELAY` is `ERR sent` if it would make a sent step editable, and `ERR confirmed` if it would make a
-  confirmed minute unconfirmed. The refusal gives the nearest delay that would be accepted. A report on
-  its way never causes one.
+- A past step with no report of its own stays `sent`, with its prediction and any `trouble=` mark,
+  even when a later step of the same sequence is confirmed.
 - Reports may be filed in any order. One for an earlier minute never overrides a later one.
-- Replies aren't slowed to hide a save, so a planner who times them can tell that a report was
-  filed, though not what it holds.
-- Only an instructor moves the clock, and can hold it, run it or skip ahead.
-- An instructor's command can't be undone, and the server doesn't ask first. A mistyped `SKIP` or
-  `DELAY` sends steps and confirms reports for good, and a report that's filed after its arrival time
-  is confirmed at once.
+- An instructor's command can't be undone, and the server doesn't ask first. A mistyped `SKIP` sends
+  steps and confirms reports for good, and a report that's filed after its arrival time is confirmed
+  at once.
+
+### The clock
 - Mission time stands still while the server can't save, and with no restart goes on at the same
   speed. It falls behind while a save takes over a second, and doesn't catch up. The machine's date
   doesn't affect it. It stops at 9999:59, where its next move sets the speed to 0.
 - The clock moves once a real second, and is never ahead of the speed that was set. A change of speed
   drops the part of a real second that had gone, and keeps the part of a mission minute. A `SKIP` to
   a later minute, or a restart, begins its minute afresh. A `DELAY` drops no part of either.
-- A rehearsal holds 2,000 steps, sent ones included. A line may have 512 bytes.
+
+### Starting the server
 - A rehearsal that any earlier build saved still opens. After that, a build that saved the speed
   refuses it, so going back takes a copy of the folder from before the upgrade.
 - A name is 1 to 32 ASCII letters, digits, `-` or `_`. The server exits with 2 if one isn't, or if no
   instructor is named, or one who has no token.
+
+### Connections
 - A connection has 60 seconds to sign in, and one try. After that it may stay silent for ever, a
-  mistyped command doesn't close it, and a blank line gets no reply. A line that it has begun has to
-  end within 60 seconds.
+  mistyped command doesn't close it, and a blank line gets no reply.
+- A line may have 512 bytes before its newline, and has to end within 60 seconds of its first byte.
+  Otherwise the server closes the connection.
 - Commands that are sent together are run in order, and each is answered before the next is run.
 - A slow console skips ahead to the latest timeline. It's disconnected if it reads nothing for 60
   seconds while an update waits.
