@@ -10,11 +10,16 @@ import ./minutes
 
 with scenarios
 
+// ## Running the server
+
 const tokens = "TOKENS=ann:ann-0123456789abcdef,bo:bo-0123456789abcdef,ivy:ivy-0123456789abcdef,"
   + "jo:jo-0123456789abcdef"
 
-// Ann and Bo are planners, and Ivy is an instructor. Each has a connection of that name. Jo is a
-// second instructor, who hasn't signed in.
+// Ann and Bo are planners, and Ivy is an instructor. Jo is a second instructor, who only signs in
+// when a test needs her.
+const everyone: List<Text> = ["ann", "bo", "ivy"]
+
+// Begins a new rehearsal, in which everyone has signed in on a connection of their own name.
 fn with_server(scenario: fn()) {
   settings: List<Str> = [
     tokens,
@@ -26,28 +31,45 @@ fn with_server(scenario: fn()) {
     "jo",
   ]
   scenarios.run(main, settings: settings, () => {
-    sign_everyone_in()
+    for name in everyone { sign_in(name) }
     scenario()
   })
 }
 
-fn sign_everyone_in() {
-  for (name, role) in [("ann", "planner"), ("bo", "planner"), ("ivy", "instructor")] {
-    expect ask(name, "LOGIN {name}-0123456789abcdef") == "OK {name} {role}"
-  }
+fn sign_in(name: Str) {
+  role = if name is "ivy" | "jo" { "instructor" } else { "planner" }
+  expect ask(name, "LOGIN {name}-0123456789abcdef") == "OK {name} {role}"
 }
 
 fn reconnect() {
-  for name in ["ann", "bo", "ivy"] { close(name) }
-  sign_everyone_in()
+  for name in everyone { close(name) }
+  for name in everyone { sign_in(name) }
 }
+
+type Stop = killed | terminated | unplugged
+
+fn stop_server(stop: Stop) {
+  match stop {
+    :killed => kill()
+    :terminated => send_sigterm()
+    :unplugged => power_loss()
+  }
+}
+
+// Stops the server, starts it on the same disk, and signs everyone in again.
+fn restart(stop: Stop, down_for: Duration = 0s) {
+  stop_server(stop)
+  wait(down_for)
+  start([])
+  reconnect()
+}
+
+// ## Sending commands
 
 // Sends text on the named connection, which stays open, and returns the lines that have arrived.
 fn exchange(console: Str, text: Str) -> List<Text> {
   write_bytes(console, text, 2s).bytes().utf8_lossy().lines().map(line => "{line}")
 }
-
-fn updates(console: Str) -> List<Text> { exchange(console, "") }
 
 // Returns the reply to a line without the updates around it, or "" if there was none.
 fn ask(console: Str, line: Str) -> Text {
@@ -62,6 +84,36 @@ fn find_reply(received: [u8]) -> Text? {
   "{reply}"
 }
 
+// Ivy sends each line, and gets a plain OK.
+fn instruct(lines: [Str]) {
+  for line in lines { expect ask("ivy", line) == "OK" }
+}
+
+// Signs Jo in, sends both lines at once, and returns Ivy's reply and Jo's.
+fn race_instructors(ivys_line: Str, jos_line: Str) -> (Text, Text) {
+  sign_in("jo")
+  simulate(only: [], () => tasks.all(() => ask("ivy", ivys_line), () => ask("jo", jos_line)))
+}
+
+// Sends a command that has to get this reply, and returns the one update that every console gets.
+fn shared_update(console: Str, line: Str, reply: Str) -> List<Text> {
+  for name in everyone { _ = updates(name) }
+  received = exchange(console, "{line}\n")
+  expect received.first() == reply
+  update = copy received[1..]
+  expect update.find_where(each => each.starts_with("NOW")) == update.size - 1
+  for name in everyone {
+    if name != console { expect updates(name) == update }
+  }
+
+  update
+}
+
+// ## Reading what consoles are shown
+
+// The lines that have arrived since this console was last read.
+fn updates(console: Str) -> List<Text> { exchange(console, "") }
+
 // The first update that a console which signs in now is sent.
 fn whole_timeline() -> List<Text> {
   lines = exchange("newcomer", "LOGIN bo-0123456789abcdef\n")
@@ -71,10 +123,27 @@ fn whole_timeline() -> List<Text> {
   copy lines[1..end + 1]
 }
 
-fn mission_time() -> Text {
-  summary = whole_timeline().last() else panic("there's no NOW line")
-  "{summary.words().get(1) else panic("there's no time")}"
+// Just the AT lines.
+fn rows_of(lines: [Text]) -> List<Text> { lines.filter(line => line.starts_with("AT")) }
+
+fn planned_rows() -> List<Text> { rows_of(whole_timeline()) }
+
+// The time, status and battery on each AT line.
+fn batteries(lines: [Text]) -> List<Text> {
+  rows_of(lines).map(line => {
+    words = line.words().list()
+    battery = words.first_where(word => word.starts_with("battery=")) else panic("it has none")
+    "{words[1]} {words[2]} {battery.trim_prefix("battery=")}"
+  })
 }
+
+// The time and the speed on the NOW line, as in "0:30 speed=60".
+fn shown_clock() -> Text {
+  summary = whole_timeline().last() else panic("there's no NOW line")
+  summary.words().list()[1..3].join(" ")
+}
+
+// ## Tests
 
 test "a step is accepted only for a minute that a command can still reach" {
   with_server(() => {
@@ -110,9 +179,7 @@ test "when two planners want the last of the battery at once, one of them gets i
 test "an acknowledged step survives a power failure" {
   with_server(() => {
     expect ask("ann", "ADD 1:00 sample") == "OK 1"
-    power_loss()
-    start([])
-    reconnect()
+    restart(:unplugged)
     expect ask("bo", "ADD 1:00 turn 5").starts_with("ERR taken")
     expect ask("bo", "ADD 1:01 turn 5") == "OK 2"
   })
@@ -184,7 +251,7 @@ test "as the clock runs, consoles see a step become sent" {
     expect ask("ann", "SPEED 1") == "ERR forbidden that command is for instructors"
     expect ask("ivy", "SPEED 1") == "OK"
     wait(55s)
-    expect mission_time() == "0:00"
+    expect shown_clock() == "0:00 speed=1"
     _ = updates("bo")
 
     wait(10s)
@@ -201,17 +268,14 @@ test "mission time ignores the machine's date, and stands still while held or do
     wait(25s)
     move_clock(each(-3h, 3h))
     wait(10s)
-    expect mission_time() == "0:03"
+    expect shown_clock() == "0:03 speed=6"
 
-    kill()
-    wait(1h)
-    start([])
-    reconnect()
+    restart(:killed, down_for: 1h)
     expect ask("ivy", "SPEED 6") == "OK"
     wait(12s)
     expect ask("ivy", "SPEED 0") == "OK"
     wait(1m)
-    expect mission_time() == "0:04"
+    expect shown_clock() == "0:04 speed=0"
   })
 }
 
@@ -269,10 +333,8 @@ test "a report is hidden until it arrives, and then every console sees what's in
 
 test "a report that's on its way survives a power failure, and is still hidden" {
   with_server(() => {
-    for line in ["SKIP 0:10", "REPORT 0:05 idle 400 700"] { expect ask("ivy", line) == "OK" }
-    power_loss()
-    start([])
-    reconnect()
+    instruct(["SKIP 0:10", "REPORT 0:05 idle 400 700"])
+    restart(:unplugged)
     expect whole_timeline().size == 1
     expect ask("ivy", "SKIP 0:25") == "OK"
     expect whole_timeline()[0] == "AT 0:05 confirmed outcome=idle reported battery=400 free=700"
@@ -291,7 +353,7 @@ test "while the disk is full, nothing unsaved is shown and the clock stands stil
     set_disk_fault(:ok)
     expect ask("ann", "ADD 1:00 sample") == "OK 1"
     wait(10s)
-    expect mission_time() == "0:01"
+    expect shown_clock() == "0:01 speed=6"
   })
 }
 
@@ -304,7 +366,7 @@ fn check_move_under_faults(replay: Str = "") {
       () => tasks.all(() => ask("ann", "MOVE 1 2:00"), () => updates("bo")),
     )
 
-    rows = whole_timeline().filter(line => line.starts_with("AT"))
+    rows = planned_rows()
     step = "editable step=1 by=ann action=sample predicted battery=750 free=1600"
     if rows == ["AT 2:00 {step}"] {
       expect not reply.starts_with("ERR unsaved")
@@ -435,10 +497,10 @@ test "however a SKIP races a tick, the clock goes on from there a second later" 
 
     // The tick takes a second to save, so one that was counted too soon would show by then.
     wait(1.5s)
-    expect mission_time() == "100:00"
+    expect shown_clock() == "100:00 speed=3600"
     set_disk_fault(:ok)
     wait(5s)
-    expect mission_time() != "100:00"
+    expect not shown_clock().starts_with("100:00 ")
   })
 }
 
@@ -467,7 +529,7 @@ test "the clock keeps its speed, though each save takes part of a second" {
     wait(110s)
     set_disk_fault(:ok)
     wait(10s)
-    expect mission_time() == expected
+    expect shown_clock() == "{expected} speed={speed}"
   })
 }
 
@@ -489,7 +551,7 @@ test "the minute that the clock is skipped to lasts a whole minute" {
     expect ask("ann", "ADD 1:21 sample") == "OK 1"
     expect ask("ivy", "SPEED 1") == "OK"
     wait(57s)
-    for line in ["SPEED {each(0, 1)}", "SKIP 1:00", "SPEED 1"] { expect ask("ivy", line) == "OK" }
+    instruct(["SPEED {each(0, 1)}", "SKIP 1:00", "SPEED 1"])
     wait(59s)
     expect ask("ann", "MOVE 1 1:21") == "OK"
     wait(2s)
@@ -542,7 +604,7 @@ test "however the clock is set, it's never ahead of a perfect one, and keeps up"
     for _ in 0..20 {
       perfect.try_something(edit rng)
       perfect.catch_up()
-      shown = 1m * (minutes.parse(mission_time()) else panic("that isn't a time"))
+      shown = 1m * (minutes.parse(shown_clock().cut(' ').0) else panic("that isn't a time"))
 
       // It shows whole minutes, and moves once a second.
       expect shown + 1m + 1s * perfect.speed > perfect.time - perfect.allowed_loss
@@ -553,12 +615,6 @@ test "however the clock is set, it's never ahead of a perfect one, and keeps up"
   })
 }
 
-// Returns Ivy's reply and Jo's.
-fn race_instructors(ivys_line: Str, jos_line: Str) -> (Text, Text) {
-  expect ask("jo", "LOGIN jo-0123456789abcdef") == "OK jo instructor"
-  simulate(only: [], () => tasks.all(() => ask("ivy", ivys_line), () => ask("jo", jos_line)))
-}
-
 test "when two instructors confirm a minute at once, only the one who is told OK is ever shown" {
   with_server(() => {
     expect ask("ivy", "SKIP 0:30") == "OK"
@@ -566,22 +622,20 @@ test "when two instructors confirm a minute at once, only the one who is told OK
     expect [ivys, jos].sorted() == ["ERR confirmed the report for 0:05 has already arrived", "OK"]
 
     levels = if ivys == "OK" { "battery=400 free=700" } else { "battery=500 free=800" }
-    expect updates("bo").filter(line => line.starts_with("AT"))
-      == ["AT 0:05 confirmed outcome=idle reported {levels}"]
+    expect rows_of(updates("bo")) == ["AT 0:05 confirmed outcome=idle reported {levels}"]
   })
 }
 
 test "a correction that races its report's arrival is either in time or refused" {
   with_server(() => {
-    for line in ["SKIP 0:24", "REPORT 0:05 idle 400 700"] { expect ask("ivy", line) == "OK" }
+    instruct(["SKIP 0:24", "REPORT 0:05 idle 400 700"])
     (corrected, skipped) = race_instructors("REPORT 0:05 idle 500 800", "SKIP 0:25")
     expect skipped == "OK"
     is_in_time = corrected == "OK replaced idle 400 700"
     expect is_in_time or corrected.starts_with("ERR confirmed")
 
     levels = if is_in_time { "battery=500 free=800" } else { "battery=400 free=700" }
-    expect updates("bo").filter(line => line.starts_with("AT"))
-      == ["AT 0:05 confirmed outcome=idle reported {levels}"]
+    expect rows_of(updates("bo")) == ["AT 0:05 confirmed outcome=idle reported {levels}"]
   })
 }
 
@@ -589,7 +643,7 @@ test "when two instructors skip at once, the clock ends at the later time" {
   with_server(() => {
     (nearer, further) = race_instructors("SKIP 0:10", "SKIP 0:30")
     expect nearer == "OK" or nearer == "ERR past the clock is already at 0:30"
-    expect further == "OK" and mission_time() == "0:30"
+    expect further == "OK" and shown_clock() == "0:30 speed=0"
   })
 }
 
@@ -600,7 +654,7 @@ test "whatever fails, a report is kept if it was acknowledged or shown" {
     (reply, shown) =
       simulate(() => tasks.all(() => ask("ivy", "REPORT 0:05 idle 400 700"), () => updates("bo")))
 
-    rows = whole_timeline().filter(line => line.starts_with("AT"))
+    rows = planned_rows()
     report = "AT 0:05 confirmed outcome=idle reported battery=400 free=700"
     if rows == [report] {
       expect not reply.starts_with("ERR unsaved")
@@ -635,29 +689,6 @@ test "a planner is sent the same bytes, whatever report is on its way" {
       summary,
       "ERR forbidden that command is for instructors",
     ]
-  })
-}
-
-// Sends a command that has to get this reply, and returns the one update that every console gets.
-fn shared_update(console: Str, line: Str, reply: Str) -> List<Text> {
-  for name in ["ann", "bo", "ivy"] { _ = updates(name) }
-  received = exchange(console, "{line}\n")
-  expect received.first() == reply
-  update = copy received[1..]
-  expect update.find_where(each => each.starts_with("NOW")) == update.size - 1
-  for name in ["ann", "bo", "ivy"] {
-    if name != console { expect updates(name) == update }
-  }
-
-  update
-}
-
-// The time, status and battery on each AT line.
-fn batteries(lines: [Text]) -> List<Text> {
-  lines.filter(line => line.starts_with("AT")).map(line => {
-    words = line.words().list()
-    battery = words.first_where(word => word.starts_with("battery=")) else panic("it has none")
-    "{words[1]} {words[2]} {battery.trim_prefix("battery=")}"
   })
 }
 
@@ -742,16 +773,12 @@ fn get_the_sent_attempt_into_trouble() {
       + " free=2000 trouble-sent=2 trouble-editable=1"
 
   before = whole_timeline()
-  kill()
-  start([])
-  reconnect()
+  restart(:killed)
   expect whole_timeline() == before
 }
 
 fn confirm_part_of_the_attempt() {
-  for line in ["SKIP 3:32", "REPORT 3:11 failed 500 2000", "REPORT 3:12 idle 500 2000"] {
-    expect ask("ivy", line) == "OK"
-  }
+  instruct(["SKIP 3:32", "REPORT 3:11 failed 500 2000", "REPORT 3:12 idle 500 2000"])
 
   lines = whole_timeline()
   expect lines[2].starts_with("AT 3:10 sent step=2 sequence=2 ")
@@ -792,8 +819,6 @@ test "the longest sequence fits on a line" {
       .starts_with("AT 9999:59 editable step=20 sequence=1 ")
   })
 }
-
-fn planned_rows() -> List<Text> { whole_timeline().filter(line => line.starts_with("AT")) }
 
 test "when a step races a sequence for one of its waiting minutes, only one of them is planned" {
   with_server(() => {
@@ -912,7 +937,7 @@ fn leave_the_delay_as_it_is() {
 }
 
 fn hold_back_a_report() {
-  for line in ["SKIP 0:40", "REPORT 0:30 failed 320 1900"] { expect ask("ivy", line) == "OK" }
+  instruct(["SKIP 0:40", "REPORT 0:30 failed 320 1900"])
   expect shared_update("ivy", "DELAY 0:25", "OK")
     == ["NOW 0:40 speed=0 delay=0:25 sent-through=1:05 predicted battery=770 free=1650"]
   expect ask("ivy", "SKIP 0:54") == "OK"
@@ -924,7 +949,7 @@ fn hold_back_a_report() {
 }
 
 fn send_the_attempt_by_a_longer_delay() {
-  for line in ["SKIP 1:00", "DELAY 0:27"] { expect ask("ivy", line) == "OK" }
+  instruct(["SKIP 1:00", "DELAY 0:27"])
   expect batteries(whole_timeline())[2..]
     == ["1:28 editable 406", "1:29 editable 368", "1:32 editable 124", "1:33 editable 96"]
 
@@ -936,9 +961,7 @@ fn send_the_attempt_by_a_longer_delay() {
   expect ask("ann", "MOVE 2 3:10").starts_with("ERR too-late ")
 
   before = whole_timeline()
-  kill()
-  start([])
-  reconnect()
+  restart(:killed)
   expect whole_timeline() == before
 }
 
@@ -949,14 +972,14 @@ fn shorten_the_delay_after_the_attempt() {
   expect shared_update("ann", "ADD 4:11 photo 1", "OK 7")[0]
     == "AT 4:11 editable step=7 by=ann action=photo:1 predicted battery=410 free=1980"
 
-  for line in ["REPORT 4:00 idle 500 1800", "SKIP 4:09"] { expect ask("ivy", line) == "OK" }
+  instruct(["REPORT 4:00 idle 500 1800", "SKIP 4:09"])
   expect not whole_timeline().any(line => line.starts_with("AT 4:00 "))
   expect shared_update("ivy", "SKIP 4:10", "OK")[0]
     == "AT 4:00 confirmed outcome=idle reported battery=500 free=1800"
 }
 
 fn change_the_delay_as_the_clock_runs() {
-  for line in ["SKIP 9:00", "SPEED 60", "DELAY 0:12"] { expect ask("ivy", line) == "OK" }
+  instruct(["SKIP 9:00", "SPEED 60", "DELAY 0:12"])
   wait(5.5s)
   lines = write_bytes("bo", "", 1ms).bytes().utf8_lossy().lines()
   changed = lines.find_where(line => line.contains(" delay=0:12 ")) else panic("it wasn't shown")
@@ -980,7 +1003,7 @@ test "the delay is shortened and lengthened as a rehearsal goes on" {
 test "a DELAY that would take something back changes nothing, and gives the nearest that wouldn't" {
   with_server(() => {
     expect ask("ann", "SEQUENCE 0:55 turn 3, wait 9, turn 3") == "OK 1"
-    for line in ["SKIP 0:40", "REPORT 0:15 idle 400 700"] { expect ask("ivy", line) == "OK" }
+    instruct(["SKIP 0:40", "REPORT 0:15 idle 400 700"])
     _ = updates("bo")
     before = whole_timeline()
     expect ask("ivy", "DELAY 0:14")
@@ -1008,7 +1031,7 @@ test "changing the delay several times a second doesn't slow the clock" {
     }
 
     wait(end - Clock.monotonic())
-    expect mission_time() == "0:15"
+    expect shown_clock() == "0:15 speed=90"
   })
 }
 
@@ -1045,7 +1068,7 @@ test "a shorter delay that races a step's sending is either in time or refused" 
 
 test "a longer delay that races a report's arrival is either in time or refused" {
   with_server(() => {
-    for line in ["SKIP 0:24", "REPORT 0:05 idle 400 700"] { expect ask("ivy", line) == "OK" }
+    instruct(["SKIP 0:24", "REPORT 0:05 idle 400 700"])
     (lengthened, skipped) = race_instructors("DELAY 0:30", "SKIP 0:25")
     expect skipped == "OK"
     shown = updates("bo").filter(line => not line.starts_with("NOW"))
@@ -1093,22 +1116,6 @@ test "after a restart, a step isn't sent before anyone is back" {
   })
 }
 
-type Stop = killed | terminated | unplugged
-
-fn stop_server(stop: Stop) {
-  match stop {
-    :killed => kill()
-    :terminated => send_sigterm()
-    :unplugged => power_loss()
-  }
-}
-
-// The time and the speed on the NOW line.
-fn shown_clock() -> Text {
-  summary = whole_timeline().last() else panic("there's no NOW line")
-  summary.words().list()[1..3].join(" ")
-}
-
 type FewTicks = Int where 0 <= it <= 5
 
 test "however the server restarts, the clock stays as it was saved until an instructor moves it" (
@@ -1131,7 +1138,7 @@ test "however the server restarts, the clock stays as it was saved until an inst
     reconnect()
     expect ask("ann", "ADD 20:00 sample") == "OK 1"
     expect ask("ann", "SPEED 60").starts_with("ERR forbidden ")
-    for line in ["DELAY 0:30", "REPORT 0:00 idle 900 900"] { expect ask("ivy", line) == "OK" }
+    instruct(["DELAY 0:30", "REPORT 0:00 idle 900 900"])
     expect shown_clock() == held
 
     expect ask("ivy", "SKIP 6:00") == "OK"
@@ -1160,8 +1167,8 @@ test "a disk that fails and recovers, with no restart, leaves the speed alone" {
 test "an instructor who overwrites another's report is told what it said" {
   with_server(() => {
     expect ask("ann", "ADD 0:30 sample") == "OK 1"
-    for line in ["SKIP 0:30", "REPORT 0:30 failed 320 1900"] { expect ask("ivy", line) == "OK" }
-    expect ask("jo", "LOGIN jo-0123456789abcdef") == "OK jo instructor"
+    instruct(["SKIP 0:30", "REPORT 0:30 failed 320 1900"])
+    sign_in("jo")
     expect ask("jo", "REPORT 0:30 done 750 1600") == "OK replaced failed 320 1900"
   })
 }
@@ -1197,7 +1204,7 @@ fn replace_a_report_twice() {
   }
 
   expect ask("ivy", "SKIP 0:30") == "OK"
-  expect ask("jo", "LOGIN jo-0123456789abcdef") == "OK jo instructor"
+  sign_in("jo")
   for name in ["ann", "bo", "ivy", "jo"] { _ = updates(name) }
 
   expect exchange("ivy", "REPORT 0:30 failed 320 1900\n") == ["OK"]
@@ -1261,6 +1268,6 @@ test "on a busy plan, the delay that a refusal names leads to the one that was w
     expect ask("ivy", "SKIP 0:09") == "OK"
     expect ask("ivy", "DELAY 0:15")
       == "ERR sent the step at 0:25 has already left, so for now the delay has to be at least 0:16"
-    for line in ["DELAY 0:16", "SKIP 0:10", "DELAY 0:15"] { expect ask("ivy", line) == "OK" }
+    instruct(["DELAY 0:16", "SKIP 0:10", "DELAY 0:15"])
   })
 }
