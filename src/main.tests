@@ -143,6 +143,38 @@ fn shown_clock() -> Text {
   summary.words().list()[1..3].join(" ")
 }
 
+// The NOW line of a new rehearsal, which no edit changes.
+const opening_summary =
+  "NOW 0:00 speed=0 delay=0:20 sent-through=0:20 predicted battery=1000 free=2000"
+
+// ## Faults
+
+// A command, the whole timeline before and after it, and the update that it makes.
+data Change { console: Text, line: Text, before: List<Text>, update: List<Text>, after: List<Text> }
+
+// Sends the command while Bo watches and anything may fail. The change has to be made whole or not
+// at all, and has to be kept if it was acknowledged or shown.
+fn check_under_faults(change: Change, replay: Str = "") {
+  _ = updates("bo")
+  (reply, shown) = simulate(
+    replay: replay,
+    () => tasks.all(() => ask(change.console, change.line), () => updates("bo")),
+  )
+
+  // A NOW line ends an update. A connection that's cut off may be sent less.
+  if shown.find_where(line => line.starts_with("NOW")) is some(end) {
+    expect shown[..end + 1] == change.update
+  }
+
+  kept = whole_timeline()
+  if kept == change.after {
+    expect not reply.starts_with("ERR unsaved")
+  } else {
+    expect kept == change.before
+    expect not reply.starts_with("OK") and not shown.any(line => change.update.has(line))
+  }
+}
+
 // ## Tests
 
 test "a step is accepted only for a minute that a command can still reach" {
@@ -217,14 +249,13 @@ test "a typing mistake doesn't end a member's session, and an instructor can't p
 
 test "every console is sent the lines that an edit changed, and a newcomer all of them" {
   with_server(() => {
-    summary = "NOW 0:00 speed=0 delay=0:20 sent-through=0:20 predicted battery=1000 free=2000"
     for line in ["ADD 0:30 turn -90", "ADD 1:10 photo 5"] { _ = ask("ann", line) }
     for name in ["bo", "ivy"] { _ = updates(name) }
 
     changed: List<Text> = [
       "AT 1:00 editable step=3 by=ann action=sample predicted battery=750 free=1600",
       "AT 1:10 editable step=2 by=ann action=photo:5 predicted battery=760 free=1550",
-      summary,
+      opening_summary,
     ]
     expect exchange("ann", "ADD 1:00 sample\n") == ["OK 3"] + changed
     for name in ["bo", "ivy"] { expect updates(name) == changed }
@@ -292,16 +323,15 @@ test "an edit that races the clock is either in time or refused" {
 
 test "consoles are told which minute a moved or dropped step has left" {
   with_server(() => {
-    summary = "NOW 0:00 speed=0 delay=0:20 sent-through=0:20 predicted battery=1000 free=2000"
     expect ask("ann", "ADD 1:00 sample") == "OK 1"
     _ = updates("bo")
     expect exchange("bo", "MOVE 1 2:00\n") == [
       "OK",
       "GONE 1:00",
       "AT 2:00 editable step=1 by=ann action=sample predicted battery=750 free=1600",
-      summary,
+      opening_summary,
     ]
-    expect exchange("bo", "DROP 1\n") == ["OK", "GONE 2:00", summary]
+    expect exchange("bo", "DROP 1\n") == ["OK", "GONE 2:00", opening_summary]
   })
 }
 
@@ -360,20 +390,16 @@ test "while the disk is full, nothing unsaved is shown and the clock stands stil
 fn check_move_under_faults(replay: Str = "") {
   with_server(() => {
     expect ask("ann", "ADD 1:00 sample") == "OK 1"
-    _ = updates("bo")
-    (reply, shown) = simulate(
-      replay: replay,
-      () => tasks.all(() => ask("ann", "MOVE 1 2:00"), () => updates("bo")),
-    )
-
-    rows = planned_rows()
     step = "editable step=1 by=ann action=sample predicted battery=750 free=1600"
-    if rows == ["AT 2:00 {step}"] {
-      expect not reply.starts_with("ERR unsaved")
-    } else {
-      expect rows == ["AT 1:00 {step}"]
-      expect reply != "OK" and not shown.has("GONE 1:00")
+    move = Change {
+      console: "ann",
+      line: "MOVE 1 2:00",
+      before: ["AT 1:00 {step}", opening_summary],
+      update: ["GONE 1:00", "AT 2:00 {step}", opening_summary],
+      after: ["AT 2:00 {step}", opening_summary],
     }
+
+    check_under_faults(move, replay)
   })
 }
 
@@ -650,18 +676,14 @@ test "when two instructors skip at once, the clock ends at the later time" {
 test "whatever fails, a report is kept if it was acknowledged or shown" {
   with_server(() => {
     expect ask("ivy", "SKIP 0:25") == "OK"
-    _ = updates("bo")
-    (reply, shown) =
-      simulate(() => tasks.all(() => ask("ivy", "REPORT 0:05 idle 400 700"), () => updates("bo")))
-
-    rows = planned_rows()
-    report = "AT 0:05 confirmed outcome=idle reported battery=400 free=700"
-    if rows == [report] {
-      expect not reply.starts_with("ERR unsaved")
-    } else {
-      expect rows.is_empty()
-      expect reply != "OK" and not shown.has(report)
-    }
+    clock = "NOW 0:25 speed=0 delay=0:20 sent-through=0:45"
+    before: List<Text> = ["{clock} predicted battery=1000 free=2000"]
+    after: List<Text> = [
+      "AT 0:05 confirmed outcome=idle reported battery=400 free=700",
+      "{clock} predicted battery=440 free=800",
+    ]
+    line = "REPORT 0:05 idle 400 700"
+    check_under_faults(Change { console: "ivy", line, before, update: after, after })
   })
 }
 
@@ -700,7 +722,7 @@ fn plan_an_attempt() {
       "AT 1:29 editable step=3 sequence=2 by=ann action=photo:20 predicted battery=798 free=1495",
       "AT 1:32 editable step=4 sequence=2 by=ann action=sample predicted battery=554 free=1110",
       "AT 1:33 editable step=5 sequence=2 by=ann action=turn:-90 predicted battery=526 free=1115",
-      "NOW 0:00 speed=0 delay=0:20 sent-through=0:20 predicted battery=1000 free=2000",
+      opening_summary,
     ]
 }
 
@@ -869,24 +891,18 @@ fn three_turns(id: Int, hour: Int) -> List<Text> {
   })
 }
 
-// Sequence 1 begins at 1:00. If the command is carried out, it makes `update` and leaves `after`.
-fn check_sequence_under_faults(line: Str, update: [Text], after: [Text]) {
+// Sequence 1 begins at 1:00. If Ann's command is carried out, consoles are sent `changed` and left
+// with `rows`.
+fn check_sequence_under_faults(line: Str, changed: List<Text>, rows: List<Text>) {
   with_server(() => {
     expect ask("ann", "SEQUENCE 1:00 turn 3, turn 3, wait 3, turn 3") == "OK 1"
-    _ = updates("bo")
-    (reply, shown) = simulate(() => tasks.all(() => ask("ann", line), () => updates("bo")))
-
-    // A NOW line ends an update. A connection that's cut off may be sent less.
-    end = shown.find_where(each => each.starts_with("NOW"))
-    if end is some(size) { expect shown[..size] == update }
-
-    rows = planned_rows()
-    if rows == after {
-      expect not reply.starts_with("ERR unsaved")
-    } else {
-      expect rows == three_turns(1, 1)
-      expect not reply.starts_with("OK") and not shown.any(each => update.has(each))
-    }
+    check_under_faults(Change {
+      console: "ann",
+      line,
+      before: three_turns(1, 1) + [opening_summary],
+      update: changed + [opening_summary],
+      after: rows + [opening_summary],
+    })
   })
 }
 
@@ -1084,21 +1100,12 @@ test "a longer delay that races a report's arrival is either in time or refused"
 test "whatever fails, a new delay is kept if it was acknowledged or shown" {
   with_server(() => {
     expect ask("ann", "ADD 0:30 sample") == "OK 1"
-    _ = updates("bo")
     before = whole_timeline()
-    (reply, shown) = simulate(() => tasks.all(() => ask("ivy", "DELAY 0:30"), () => updates("bo")))
-
     after: List<Text> = [
       "AT 0:30 sent step=1 by=ann action=sample predicted battery=750 free=1600",
       "NOW 0:00 speed=0 delay=0:30 sent-through=0:30 predicted battery=1000 free=2000",
     ]
-    lines = whole_timeline()
-    if lines == after {
-      expect not reply.starts_with("ERR unsaved")
-    } else {
-      expect lines == before
-      expect reply != "OK" and not shown.any(line => after.has(line))
-    }
+    check_under_faults(Change { console: "ivy", line: "DELAY 0:30", before, update: after, after })
   })
 }
 
@@ -1111,7 +1118,7 @@ test "after a restart, a step isn't sent before anyone is back" {
     wait(3s)
     expect whole_timeline() == [
       "AT 3:00 editable step=1 by=ann action=sample predicted battery=750 free=1600",
-      "NOW 0:00 speed=0 delay=0:20 sent-through=0:20 predicted battery=1000 free=2000",
+      opening_summary,
     ]
   })
 }
