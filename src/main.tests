@@ -36,6 +36,25 @@ fn with_server(scenario: fn()) {
   })
 }
 
+// Begins a new rehearsal in which Ann has planned a sample at 0:30, and a second attempt as
+// sequence 2. That has a turn at 1:28, a photo at 1:29, a sample at 1:32 and a turn at 1:33.
+fn with_attempt(scenario: fn()) {
+  with_server(() => {
+    expect ask("ann", "ADD 0:30 sample") == "OK 1"
+    expect ask("ann", "SEQUENCE 1:28 turn 90, photo 20, wait 2, sample, turn -90") == "OK 2"
+    scenario()
+  })
+}
+
+// Begins a new rehearsal in which Ann has planned a sample at each of these times, as steps 1, 2
+// and so on.
+fn with_samples(times: [Str], scenario: fn()) {
+  with_server(() => {
+    for index, at in times { expect ask("ann", "ADD {at} sample") == "OK {index + 1}" }
+    scenario()
+  })
+}
+
 fn sign_in(name: Str) {
   role = if name is "ivy" | "jo" { "instructor" } else { "planner" }
   expect ask(name, "LOGIN {name}-0123456789abcdef") == "OK {name} {role}"
@@ -194,8 +213,7 @@ test "when two planners want the same minute at once, one of them gets it" {
 }
 
 test "when two planners want the last of the battery at once, one of them gets it" {
-  with_server(() => {
-    for at in ["1:00", "1:01"] { expect ask("ann", "ADD {at} sample").starts_with("OK") }
+  with_samples(["1:00", "1:01"], () => {
     replies = simulate(
       only: [],
       () => tasks.map(
@@ -714,123 +732,139 @@ test "a planner is sent the same bytes, whatever report is on its way" {
   })
 }
 
-fn plan_an_attempt() {
-  expect ask("ann", "ADD 0:30 sample") == "OK 1"
-  expect shared_update("ann", "SEQUENCE 1:28 turn 90, photo 20, wait 2, sample, turn -90", "OK 2")
-    == [
-      "AT 1:28 editable step=2 sequence=2 by=ann action=turn:90 predicted battery=836 free=1890",
-      "AT 1:29 editable step=3 sequence=2 by=ann action=photo:20 predicted battery=798 free=1495",
-      "AT 1:32 editable step=4 sequence=2 by=ann action=sample predicted battery=554 free=1110",
-      "AT 1:33 editable step=5 sequence=2 by=ann action=turn:-90 predicted battery=526 free=1115",
-      opening_summary,
-    ]
-}
-
-fn refuse_edits_around_the_attempt() {
-  before = whole_timeline()
-  for (line, reply) in [
-    ("ADD 1:30 turn 3", "ERR taken sequence 2 is waiting at 1:30"),
-    ("MOVE 1 1:31", "ERR taken sequence 2 is waiting at 1:31"),
-    ("SEQUENCE 1:26 turn 3, wait 7, turn 3", "ERR taken there is already a step at 1:28"),
-    ("SEQUENCE 0:20 turn 3, turn 3", "ERR too-late "),
-    ("MOVE 5 0:25", "ERR too-late "),
-    ("SEQUENCE 9999:59 turn 3, turn 3", "ERR range the sequence would end after 9999:59"),
-    ("MOVE 2 9999:55", "ERR range "),
-    ("SEQUENCE 2:00 turn 3, sample, sample", "ERR battery "),
-    ("SEQUENCE 12:00 photo 60,photo 60", "ERR memory "),
-    ("SEQUENCE 12:00 sample", "ERR syntax "),
-    ("SEQUENCE 12:00 sample, sample, wait 1", "ERR syntax "),
-    ("SEQUENCE 12:00 sample, wait 1, wait 1, sample", "ERR syntax "),
-  ] {
-    expect ask("bo", line).starts_with(reply)
-  }
-
-  expect ask("ivy", "SEQUENCE 12:00 turn 3, turn 3").starts_with("ERR forbidden ")
-  expect updates("ann").is_empty()
-  expect whole_timeline() == before
-}
-
-fn put_off_the_attempt() {
-  expect ask("ivy", "SKIP 0:50") == "OK"
-  reported = shared_update("ivy", "REPORT 0:30 failed 320 1900", "OK")
-  expect batteries(reported[1..])
-    == ["1:28 editable 406", "1:29 editable 368", "1:32 editable 124", "1:33 editable 96"]
-  expect reported[5].ends_with(" trouble-sent=0 trouble-editable=2")
-
-  expect batteries(shared_update("bo", "MOVE 4 1:33", "OK"))
-    == ["1:29 editable 408", "1:30 editable 370", "1:33 editable 126", "1:34 editable 98"]
-  expect ask("bo", "MOVE 4 1:32").starts_with("ERR battery ")
-
-  moved = shared_update("bo", "MOVE 2 3:10", "OK")
-  expect moved[..4] == ["GONE 1:29", "GONE 1:30", "GONE 1:33", "GONE 1:34"]
-  expect batteries(moved)
-    == ["3:10 editable 610", "3:11 editable 572", "3:14 editable 328", "3:15 editable 300"]
-  expect moved[4..8].all(line => line.contains(" sequence=2 by=ann "))
-  expect not moved.any(line => line.contains("trouble"))
-}
-
-fn send_the_attempt() {
-  expect shared_update("ivy", "SKIP 2:49", "OK")
-    == ["NOW 2:49 speed=0 delay=0:20 sent-through=3:09 predicted battery=598 free=2000"]
-  sent = shared_update("ivy", "SKIP 2:50", "OK")
-  expect batteries(sent) == ["3:10 sent 610", "3:11 sent 572", "3:14 sent 328", "3:15 sent 300"]
-  expect sent[4] == "NOW 2:50 speed=0 delay=0:20 sent-through=3:15 predicted battery=600 free=2000"
-
-  for line in ["DROP 5", "MOVE 5 4:00", "ADD 3:12 turn 3"] {
-    expect ask("ann", line)
-      == "ERR too-late commands have already left for every minute through 3:15"
-  }
-
-  expect shared_update("ann", "ADD 3:16 turn 3", "OK 6")[0]
-    == "AT 3:16 editable step=6 by=ann action=turn:3 predicted battery=301 free=1225"
-}
-
-fn get_the_sent_attempt_into_trouble() {
-  expect ask("ivy", "SKIP 2:51") == "OK"
-  reported = shared_update("ivy", "REPORT 2:31 idle 480 2000", "OK")
-  expect batteries(reported[1..])
-    == ["3:10 sent 528", "3:11 sent 490", "3:14 sent 246", "3:15 sent 218", "3:16 editable 219"]
-  expect reported[6]
-    == "NOW 2:51 speed=0 delay=0:20 sent-through=3:15 predicted battery=520"
-      + " free=2000 trouble-sent=2 trouble-editable=1"
-
-  before = whole_timeline()
-  restart(:killed)
-  expect whole_timeline() == before
-}
-
-fn confirm_part_of_the_attempt() {
-  instruct(["SKIP 3:32", "REPORT 3:11 failed 500 2000", "REPORT 3:12 idle 500 2000"])
-
-  lines = whole_timeline()
-  expect lines[2].starts_with("AT 3:10 sent step=2 sequence=2 ")
-  expect lines[3..6] == [
-    "AT 3:11 confirmed step=3 sequence=2 by=ann action=photo:20 outcome=failed"
-      + " reported battery=500 free=2000",
-    "AT 3:12 confirmed outcome=idle reported battery=500 free=2000",
-    "AT 3:14 sent step=4 sequence=2 by=ann action=sample predicted battery=254 free=1600"
-      + " trouble=battery",
-  ]
-}
-
-fn drop_another_sequence() {
-  added = shared_update("bo", "SEQUENCE 6:00 turn 3,wait 60,photo 1", "OK 7")
-  expect added[0].starts_with("AT 6:00 editable step=7 sequence=7 by=bo ")
-  expect added[1].starts_with("AT 7:01 editable step=8 sequence=7 by=bo ")
-  expect shared_update("ann", "DROP 8", "OK")[..2] == ["GONE 6:00", "GONE 7:01"]
-  expect shared_update("ann", "ADD 6:30 turn 3", "OK 9")[0]
-    .starts_with("AT 6:30 editable step=9 by=ann ")
-}
-
-test "a sampling attempt is planned, put off, sent and reported on as one sequence" {
+test "a sequence is added in one update" {
   with_server(() => {
-    plan_an_attempt()
-    refuse_edits_around_the_attempt()
-    put_off_the_attempt()
-    send_the_attempt()
-    get_the_sent_attempt_into_trouble()
-    confirm_part_of_the_attempt()
-    drop_another_sequence()
+    expect ask("ann", "ADD 0:30 sample") == "OK 1"
+    expect shared_update("ann", "SEQUENCE 1:28 turn 90, photo 20, wait 2, sample, turn -90", "OK 2")
+      == [
+        "AT 1:28 editable step=2 sequence=2 by=ann action=turn:90 predicted battery=836 free=1890",
+        "AT 1:29 editable step=3 sequence=2 by=ann action=photo:20 predicted battery=798 free=1495",
+        "AT 1:32 editable step=4 sequence=2 by=ann action=sample predicted battery=554 free=1110",
+        "AT 1:33 editable step=5 sequence=2 by=ann action=turn:-90 predicted battery=526 free=1115",
+        opening_summary,
+      ]
+  })
+}
+
+test "an edit that's refused around a sequence changes nothing" {
+  with_attempt(() => {
+    _ = updates("ann")
+    before = whole_timeline()
+    for (line, reply) in [
+      ("ADD 1:30 turn 3", "ERR taken sequence 2 is waiting at 1:30"),
+      ("MOVE 1 1:31", "ERR taken sequence 2 is waiting at 1:31"),
+      ("SEQUENCE 1:26 turn 3, wait 7, turn 3", "ERR taken there is already a step at 1:28"),
+      ("SEQUENCE 0:20 turn 3, turn 3", "ERR too-late "),
+      ("MOVE 5 0:25", "ERR too-late "),
+      ("SEQUENCE 9999:59 turn 3, turn 3", "ERR range the sequence would end after 9999:59"),
+      ("MOVE 2 9999:55", "ERR range "),
+      ("SEQUENCE 2:00 turn 3, sample, sample", "ERR battery "),
+      ("SEQUENCE 12:00 photo 60,photo 60", "ERR memory "),
+      ("SEQUENCE 12:00 sample", "ERR syntax "),
+      ("SEQUENCE 12:00 sample, sample, wait 1", "ERR syntax "),
+      ("SEQUENCE 12:00 sample, wait 1, wait 1, sample", "ERR syntax "),
+    ] {
+      expect ask("bo", line).starts_with(reply)
+    }
+
+    expect ask("ivy", "SEQUENCE 12:00 turn 3, turn 3").starts_with("ERR forbidden ")
+    expect updates("ann").is_empty()
+    expect whole_timeline() == before
+  })
+}
+
+test "a sequence in trouble can be put off by any of its steps, but not brought forward" {
+  with_attempt(() => {
+    expect ask("ivy", "SKIP 0:50") == "OK"
+    reported = shared_update("ivy", "REPORT 0:30 failed 320 1900", "OK")
+    expect batteries(reported[1..])
+      == ["1:28 editable 406", "1:29 editable 368", "1:32 editable 124", "1:33 editable 96"]
+    expect reported[5].ends_with(" trouble-sent=0 trouble-editable=2")
+
+    expect batteries(shared_update("bo", "MOVE 4 1:33", "OK"))
+      == ["1:29 editable 408", "1:30 editable 370", "1:33 editable 126", "1:34 editable 98"]
+    expect ask("bo", "MOVE 4 1:32").starts_with("ERR battery ")
+
+    moved = shared_update("bo", "MOVE 2 3:10", "OK")
+    expect moved[..4] == ["GONE 1:29", "GONE 1:30", "GONE 1:33", "GONE 1:34"]
+    expect batteries(moved)
+      == ["3:10 editable 610", "3:11 editable 572", "3:14 editable 328", "3:15 editable 300"]
+    expect moved[4..8].all(line => line.contains(" sequence=2 by=ann "))
+    expect not moved.any(line => line.contains("trouble"))
+  })
+}
+
+// The same start as `with_attempt`, after which the first sample has failed, and sequence 2 has
+// been put off to run from 3:10 to 3:15. The clock is at 0:50.
+fn with_attempt_put_off(scenario: fn()) {
+  with_attempt(() => {
+    instruct(["SKIP 0:50", "REPORT 0:30 failed 320 1900"])
+    expect ask("bo", "MOVE 2 3:10") == "OK"
+    scenario()
+  })
+}
+
+test "a sequence is sent with its first step, and then none of its minutes can be edited" {
+  with_attempt_put_off(() => {
+    expect shared_update("ivy", "SKIP 2:49", "OK")
+      == ["NOW 2:49 speed=0 delay=0:20 sent-through=3:09 predicted battery=598 free=2000"]
+    sent = shared_update("ivy", "SKIP 2:50", "OK")
+    expect batteries(sent) == ["3:10 sent 610", "3:11 sent 572", "3:14 sent 328", "3:15 sent 300"]
+    expect sent[4]
+      == "NOW 2:50 speed=0 delay=0:20 sent-through=3:15 predicted battery=600 free=2000"
+
+    for line in ["DROP 5", "MOVE 5 4:00", "ADD 3:12 turn 3"] {
+      expect ask("ann", line)
+        == "ERR too-late commands have already left for every minute through 3:15"
+    }
+
+    expect shared_update("ann", "ADD 3:16 turn 3", "OK 6")[0]
+      == "AT 3:16 editable step=6 by=ann action=turn:3 predicted battery=301 free=1225"
+  })
+}
+
+test "a sent sequence gets into trouble, survives a crash, and is confirmed a minute at a time" {
+  with_attempt_put_off(() => {
+    expect ask("ivy", "SKIP 2:50") == "OK"
+    expect ask("ann", "ADD 3:16 turn 3") == "OK 6"
+    expect ask("ivy", "SKIP 2:51") == "OK"
+    reported = shared_update("ivy", "REPORT 2:31 idle 480 2000", "OK")
+    expect batteries(reported[1..])
+      == ["3:10 sent 528", "3:11 sent 490", "3:14 sent 246", "3:15 sent 218", "3:16 editable 219"]
+    expect reported[6]
+      == "NOW 2:51 speed=0 delay=0:20 sent-through=3:15 predicted battery=520"
+        + " free=2000 trouble-sent=2 trouble-editable=1"
+
+    before = whole_timeline()
+    restart(:killed)
+    expect whole_timeline() == before
+
+    instruct(["SKIP 3:32", "REPORT 3:11 failed 500 2000", "REPORT 3:12 idle 500 2000"])
+
+    lines = whole_timeline()
+    expect lines[2].starts_with("AT 3:10 sent step=2 sequence=2 ")
+    expect lines[3..6] == [
+      "AT 3:11 confirmed step=3 sequence=2 by=ann action=photo:20 outcome=failed"
+        + " reported battery=500 free=2000",
+      "AT 3:12 confirmed outcome=idle reported battery=500 free=2000",
+      "AT 3:14 sent step=4 sequence=2 by=ann action=sample predicted battery=254 free=1600"
+        + " trouble=battery",
+    ]
+  })
+}
+
+test "numbers go on after a crash, and dropping a sequence's last step frees all its minutes" {
+  with_attempt_put_off(() => {
+    expect ask("ivy", "SKIP 2:50") == "OK"
+    expect ask("ann", "ADD 3:16 turn 3") == "OK 6"
+    restart(:killed)
+
+    added = shared_update("bo", "SEQUENCE 6:00 turn 3,wait 60,photo 1", "OK 7")
+    expect added[0].starts_with("AT 6:00 editable step=7 sequence=7 by=bo ")
+    expect added[1].starts_with("AT 7:01 editable step=8 sequence=7 by=bo ")
+    expect shared_update("ann", "DROP 8", "OK")[..2] == ["GONE 6:00", "GONE 7:01"]
+    expect shared_update("ann", "ADD 6:30 turn 3", "OK 9")[0]
+      .starts_with("AT 6:30 editable step=9 by=ann ")
   })
 }
 
@@ -936,83 +970,97 @@ test "a sequence is sent whole when one tick of the clock passes its first step"
   })
 }
 
-fn shorten_the_delay_under_a_plan() {
-  plan_an_attempt()
-  expect shared_update("ivy", "DELAY 0:18", "OK")
-    == ["NOW 0:00 speed=0 delay=0:18 sent-through=0:18 predicted battery=1000 free=2000"]
-  expect ask("ann", "ADD 0:18 turn 3").starts_with("ERR too-late ")
-  expect ask("ann", "ADD 0:19 turn 3") == "OK 6"
-}
-
-fn leave_the_delay_as_it_is() {
-  _ = updates("bo")
-  expect ask("ann", "DELAY 0:25") == "ERR forbidden that command is for instructors"
-  expect ask("ivy", "DELAY 0:00").starts_with("ERR syntax ")
-  expect exchange("ivy", "DELAY 0:18\n") == ["OK"]
-  for name in ["ann", "bo"] { expect updates(name).is_empty() }
-}
-
-fn hold_back_a_report() {
-  instruct(["SKIP 0:40", "REPORT 0:30 failed 320 1900"])
-  expect shared_update("ivy", "DELAY 0:25", "OK")
-    == ["NOW 0:40 speed=0 delay=0:25 sent-through=1:05 predicted battery=770 free=1650"]
-  expect ask("ivy", "SKIP 0:54") == "OK"
-  expect whole_timeline()[1].starts_with("AT 0:30 sent step=1 ")
-  expect batteries(shared_update("ivy", "SKIP 0:55", "OK")) == [
-    "0:30 confirmed 320", "1:28 editable 406", "1:29 editable 368", "1:32 editable 124",
-    "1:33 editable 96",
-  ]
-}
-
-fn send_the_attempt_by_a_longer_delay() {
-  instruct(["SKIP 1:00", "DELAY 0:27"])
-  expect batteries(whole_timeline())[2..]
-    == ["1:28 editable 406", "1:29 editable 368", "1:32 editable 124", "1:33 editable 96"]
-
-  sent = shared_update("ivy", "DELAY 0:28", "OK")
-  expect batteries(sent) == ["1:28 sent 406", "1:29 sent 368", "1:32 sent 124", "1:33 sent 96"]
-  expect sent[4]
-    == "NOW 1:00 speed=0 delay=0:28 sent-through=1:33 predicted battery=380 free=2000"
-      + " trouble-sent=2 trouble-editable=0"
-  expect ask("ann", "MOVE 2 3:10").starts_with("ERR too-late ")
-
-  before = whole_timeline()
-  restart(:killed)
-  expect whole_timeline() == before
-}
-
-fn shorten_the_delay_after_the_attempt() {
-  expect ask("ivy", "SKIP 4:00") == "OK"
-  expect shared_update("ivy", "DELAY 0:10", "OK")
-    == ["NOW 4:00 speed=0 delay=0:10 sent-through=4:10 predicted battery=390 free=1955"]
-  expect shared_update("ann", "ADD 4:11 photo 1", "OK 7")[0]
-    == "AT 4:11 editable step=7 by=ann action=photo:1 predicted battery=410 free=1980"
-
-  instruct(["REPORT 4:00 idle 500 1800", "SKIP 4:09"])
-  expect not whole_timeline().any(line => line.starts_with("AT 4:00 "))
-  expect shared_update("ivy", "SKIP 4:10", "OK")[0]
-    == "AT 4:00 confirmed outcome=idle reported battery=500 free=1800"
-}
-
-fn change_the_delay_as_the_clock_runs() {
-  instruct(["SKIP 9:00", "SPEED 60", "DELAY 0:12"])
-  wait(5.5s)
-  lines = write_bytes("bo", "", 1ms).bytes().utf8_lossy().lines()
-  changed = lines.find_where(line => line.contains(" delay=0:12 ")) else panic("it wasn't shown")
-  expect lines[changed..].map(line => "{line}") == List.filled_by(6, minute => {
-    "NOW 9:0{minute} speed=60 delay=0:12 sent-through=9:{minute + 12}"
-      + " predicted battery=1000 free=2000"
+test "a shorter delay reopens the empty minutes that it brings within reach" {
+  with_attempt(() => {
+    expect shared_update("ivy", "DELAY 0:18", "OK")
+      == ["NOW 0:00 speed=0 delay=0:18 sent-through=0:18 predicted battery=1000 free=2000"]
+    expect ask("ann", "ADD 0:18 turn 3").starts_with("ERR too-late ")
+    expect ask("ann", "ADD 0:19 turn 3") == "OK 6"
   })
 }
 
-test "the delay is shortened and lengthened as a rehearsal goes on" {
-  with_server(() => {
-    shorten_the_delay_under_a_plan()
-    leave_the_delay_as_it_is()
-    hold_back_a_report()
-    send_the_attempt_by_a_longer_delay()
-    shorten_the_delay_after_the_attempt()
-    change_the_delay_as_the_clock_runs()
+test "a DELAY that's forbidden, malformed or already in force makes no update" {
+  with_attempt(() => {
+    expect shared_update("ivy", "DELAY 0:18", "OK").size == 1
+    expect ask("ann", "DELAY 0:25") == "ERR forbidden that command is for instructors"
+    expect ask("ivy", "DELAY 0:00").starts_with("ERR syntax ")
+    expect exchange("ivy", "DELAY 0:18\n") == ["OK"]
+    for name in ["ann", "bo"] { expect updates(name).is_empty() }
+  })
+}
+
+// The same start as `with_attempt`, with a delay of 0:18 and a turn at 0:19, which is step 6. The
+// clock is at 0:40, and a report that the first sample failed is on its way.
+fn with_report_on_its_way(scenario: fn()) {
+  with_attempt(() => {
+    expect ask("ivy", "DELAY 0:18") == "OK"
+    expect ask("ann", "ADD 0:19 turn 3") == "OK 6"
+    instruct(["SKIP 0:40", "REPORT 0:30 failed 320 1900"])
+    scenario()
+  })
+}
+
+test "a longer delay holds back a report that's on its way" {
+  with_report_on_its_way(() => {
+    expect shared_update("ivy", "DELAY 0:25", "OK")
+      == ["NOW 0:40 speed=0 delay=0:25 sent-through=1:05 predicted battery=770 free=1650"]
+    expect ask("ivy", "SKIP 0:54") == "OK"
+    expect whole_timeline()[1].starts_with("AT 0:30 sent step=1 ")
+    expect batteries(shared_update("ivy", "SKIP 0:55", "OK")) == [
+      "0:30 confirmed 320", "1:28 editable 406", "1:29 editable 368", "1:32 editable 124",
+      "1:33 editable 96",
+    ]
+  })
+}
+
+test "a longer delay sends the sequence that it puts out of reach, and survives a crash" {
+  with_report_on_its_way(() => {
+    instruct(["SKIP 1:00", "DELAY 0:27"])
+    expect batteries(whole_timeline())[2..]
+      == ["1:28 editable 406", "1:29 editable 368", "1:32 editable 124", "1:33 editable 96"]
+
+    sent = shared_update("ivy", "DELAY 0:28", "OK")
+    expect batteries(sent) == ["1:28 sent 406", "1:29 sent 368", "1:32 sent 124", "1:33 sent 96"]
+    expect sent[4]
+      == "NOW 1:00 speed=0 delay=0:28 sent-through=1:33 predicted battery=380 free=2000"
+        + " trouble-sent=2 trouble-editable=0"
+    expect ask("ann", "MOVE 2 3:10").starts_with("ERR too-late ")
+
+    before = whole_timeline()
+    restart(:killed)
+    expect whole_timeline() == before
+  })
+}
+
+test "once the sent steps are past, the delay can shorten, and edits and reports go by it" {
+  with_report_on_its_way(() => {
+    instruct(["SKIP 1:00", "DELAY 0:28"])
+    restart(:killed)
+
+    expect ask("ivy", "SKIP 4:00") == "OK"
+    expect shared_update("ivy", "DELAY 0:10", "OK")
+      == ["NOW 4:00 speed=0 delay=0:10 sent-through=4:10 predicted battery=390 free=1955"]
+    expect shared_update("ann", "ADD 4:11 photo 1", "OK 7")[0]
+      == "AT 4:11 editable step=7 by=ann action=photo:1 predicted battery=410 free=1980"
+
+    instruct(["REPORT 4:00 idle 500 1800", "SKIP 4:09"])
+    expect not whole_timeline().any(line => line.starts_with("AT 4:00 "))
+    expect shared_update("ivy", "SKIP 4:10", "OK")[0]
+      == "AT 4:00 confirmed outcome=idle reported battery=500 free=1800"
+  })
+}
+
+test "the clock runs on through a change of delay" {
+  with_report_on_its_way(() => {
+    instruct(["SKIP 4:00", "DELAY 0:10", "REPORT 4:00 idle 500 1800"])
+    instruct(["SKIP 9:00", "SPEED 60", "DELAY 0:12"])
+    wait(5.5s)
+    lines = write_bytes("bo", "", 1ms).bytes().utf8_lossy().lines()
+    changed = lines.find_where(line => line.contains(" delay=0:12 ")) else panic("it wasn't shown")
+    expect lines[changed..].map(line => "{line}") == List.filled_by(6, minute => {
+      "NOW 9:0{minute} speed=60 delay=0:12 sent-through=9:{minute + 12}"
+        + " predicted battery=1000 free=2000"
+    })
   })
 }
 
@@ -1196,8 +1244,7 @@ test "when two instructors report a minute at once, the later is told what the e
 }
 
 test "the NOW line warns of a flat battery, though the step that drained it is past" {
-  with_server(() => {
-    for (id, at) in [(1, "0:30"), (2, "0:45")] { expect ask("ann", "ADD {at} sample") == "OK {id}" }
+  with_samples(["0:30", "0:45"], () => {
     expect ask("ivy", "SKIP 0:50") == "OK"
     expect shared_update("ivy", "REPORT 0:30 done 100 1600", "OK").last()
       == "NOW 0:50 speed=0 delay=0:20 sent-through=1:10 predicted battery=-110 free=1300"
@@ -1205,64 +1252,62 @@ test "the NOW line warns of a flat battery, though the step that drained it is p
   })
 }
 
-fn replace_a_report_twice() {
-  for (id, at) in [(1, "0:30"), (2, "0:45"), (3, "3:00")] {
-    expect ask("ann", "ADD {at} sample") == "OK {id}"
-  }
+test "only the instructor who replaces a report is told, even if the two are the same" {
+  with_samples(["0:30", "0:45", "3:00"], () => {
+    expect ask("ivy", "SKIP 0:30") == "OK"
+    sign_in("jo")
+    for name in everyone + ["jo"] { _ = updates(name) }
 
-  expect ask("ivy", "SKIP 0:30") == "OK"
-  sign_in("jo")
-  for name in ["ann", "bo", "ivy", "jo"] { _ = updates(name) }
-
-  expect exchange("ivy", "REPORT 0:30 failed 320 1900\n") == ["OK"]
-  correction = "REPORT 0:30 done 100 100\n"
-  expect exchange("jo", correction) == ["OK replaced failed 320 1900"]
-  expect exchange("ivy", correction) == ["OK replaced done 100 100"]
-  expect exchange("ann", correction) == ["ERR forbidden that command is for instructors"]
-  for name in ["ann", "bo", "ivy", "jo"] { expect updates(name).is_empty() }
+    expect exchange("ivy", "REPORT 0:30 failed 320 1900\n") == ["OK"]
+    correction = "REPORT 0:30 done 100 100\n"
+    expect exchange("jo", correction) == ["OK replaced failed 320 1900"]
+    expect exchange("ivy", correction) == ["OK replaced done 100 100"]
+    expect exchange("ann", correction) == ["ERR forbidden that command is for instructors"]
+    for name in everyone + ["jo"] { expect updates(name).is_empty() }
+  })
 }
 
-fn run_short_of_battery_and_memory() {
-  summary = "NOW 0:50 speed=0 delay=0:20 sent-through=1:10 predicted battery=-110 free=-200"
-    + " trouble=battery,memory"
-  expect shared_update("ivy", "SKIP 0:50", "OK").last()
-    == "{summary} trouble-sent=0 trouble-editable=1"
-  expect shared_update("ann", "MOVE 3 7:00", "OK").last() == summary
+test "the NOW line warns of each level for as long as it's short" {
+  with_samples(["0:30", "0:45", "3:00"], () => {
+    instruct(["SKIP 0:30", "REPORT 0:30 failed 320 1900"])
+    expect ask("ivy", "REPORT 0:30 done 100 100") == "OK replaced failed 320 1900"
+
+    summary = "NOW 0:50 speed=0 delay=0:20 sent-through=1:10 predicted battery=-110 free=-200"
+      + " trouble=battery,memory"
+    expect shared_update("ivy", "SKIP 0:50", "OK").last()
+      == "{summary} trouble-sent=0 trouble-editable=1"
+    expect shared_update("ann", "MOVE 3 7:00", "OK").last() == summary
+
+    for (now, rest) in [
+      ("1:29", "1:49 predicted battery=-32 free=-5 trouble=battery,memory"),
+      ("1:30", "1:50 predicted battery=-30 free=0 trouble=battery"),
+      ("4:14", "4:34 predicted battery=298 free=820 trouble=battery"),
+      ("4:15", "4:35 predicted battery=300 free=825"),
+    ] {
+      expect shared_update("ivy", "SKIP {now}", "OK")
+        == ["NOW {now} speed=0 delay=0:20 sent-through={rest}"]
+    }
+  })
 }
 
-fn wait_for_the_levels_to_recover() {
-  for (now, rest) in [
-    ("1:29", "1:49 predicted battery=-32 free=-5 trouble=battery,memory"),
-    ("1:30", "1:50 predicted battery=-30 free=0 trouble=battery"),
-    ("4:14", "4:34 predicted battery=298 free=820 trouble=battery"),
-    ("4:15", "4:35 predicted battery=300 free=825"),
-  ] {
-    expect shared_update("ivy", "SKIP {now}", "OK")
-      == ["NOW {now} speed=0 delay=0:20 sent-through={rest}"]
-  }
-}
+test "a restart at full speed keeps a replaced report and a moved step, and holds the clock" {
+  with_samples(["0:30", "0:45", "3:00"], () => {
+    instruct(["SKIP 0:30", "REPORT 0:30 failed 320 1900"])
+    expect ask("ivy", "REPORT 0:30 done 100 100") == "OK replaced failed 320 1900"
+    expect ask("ann", "MOVE 3 7:00") == "OK"
+    instruct(["SKIP 4:15", "SPEED 3600"])
+    stop_server(each(Stop.all))
+    start([])
+    wait(3s)
+    lines = whole_timeline()
+    expect lines[2].starts_with("AT 7:00 editable step=3 ")
+    expect lines[3]
+      == "NOW 4:15 speed=0 delay=0:20 sent-through=4:35 predicted battery=300 free=825"
 
-fn restart_at_full_speed(stop: Stop) {
-  expect ask("ivy", "SPEED 3600") == "OK"
-  stop_server(stop)
-  start([])
-  wait(3s)
-  lines = whole_timeline()
-  expect lines[2].starts_with("AT 7:00 editable step=3 ")
-  expect lines[3] == "NOW 4:15 speed=0 delay=0:20 sent-through=4:35 predicted battery=300 free=825"
-
-  reconnect()
-  expect ask("ivy", "SPEED 60") == "OK"
-  wait(5.5s)
-  expect shown_clock() == "4:20 speed=60"
-}
-
-test "a replaced report leaves the spacecraft short, it recovers, and a restart holds the clock" {
-  with_server(() => {
-    replace_a_report_twice()
-    run_short_of_battery_and_memory()
-    wait_for_the_levels_to_recover()
-    restart_at_full_speed(each(Stop.all))
+    reconnect()
+    expect ask("ivy", "SPEED 60") == "OK"
+    wait(5.5s)
+    expect shown_clock() == "4:20 speed=60"
   })
 }
 
