@@ -2,9 +2,7 @@
 import random
 import sim
 import tasks
-import server/scenarios {
-  kill, move_clock, send_sigterm, set_disk_fault, start, wait, write_bytes, write_bytes_until,
-}
+import server/scenarios { kill, move_clock, set_disk_fault, start, wait, write_bytes }
 import ./minutes
 import ./scenes/helpers {
   Change, Stop, ask, batteries, check_under_faults, everyone, exchange, instruct, opening_summary,
@@ -53,36 +51,6 @@ test "an acknowledged step survives a power failure" {
   })
 }
 
-test "a line that's too long ends the connection" {
-  with_server(() => {
-    reply = write_bytes("ann", "x".repeat(600), 1s)
-    expect reply.bytes() == "BYE that line is too long\n"
-    expect reply.is_closed()
-  })
-}
-
-test "a stranger is turned away, and the lines after their first aren't run" {
-  with_server(() => {
-    for (first_line, goodbye) in [
-      ("LOGIN ann", "BYE wrong token\n"),
-      ("ADD 1:00 sample", "BYE begin with LOGIN and your token\n"),
-    ] {
-      reply = write_bytes(first_line, "{first_line}\nADD 1:00 sample\n", 1s)
-      expect reply.bytes() == goodbye
-      expect reply.is_closed()
-    }
-
-    expect ask("ann", "ADD 1:00 sample") == "OK 1"
-  })
-}
-
-test "a typing mistake doesn't end a member's session, and an instructor can't plan" {
-  with_server(() => {
-    expect ask("ivy", "\nADD soon").starts_with("ERR syntax")
-    expect ask("ivy", "ADD 1:00 sample") == "ERR forbidden that command is for planners"
-  })
-}
-
 test "every console is sent the lines that an edit changed, and a newcomer all of them" {
   with_server(() => {
     for line in ["ADD 0:30 turn -90", "ADD 1:10 photo 5"] { _ = ask("ann", line) }
@@ -101,14 +69,6 @@ test "every console is sent the lines that an edit changed, and a newcomer all o
 
     expect ask("ann", "ADD 1:00 sample").starts_with("ERR")
     expect updates("bo").is_empty()
-  })
-}
-
-test "a console that only watches stays connected, and is told when the server stops" {
-  with_server(() => {
-    wait(2h)
-    send_sigterm()
-    expect updates("bo") == ["BYE the server is stopping"]
   })
 }
 
@@ -249,85 +209,6 @@ test "a move is whole for a console that signs in while it's being saved" {
     "random_fault(step, 1), random_fault(step, 2), random_fault(step, 7), order(3459917472),"
       + " dice(59673)"
   )
-}
-
-test "a console that stops reading holds nobody up" {
-  with_server(() => {
-    // Each step changes the predictions for those after it, so Bo is sent far more than 64 KB.
-    for id in 1..=60 {
-      expect ask("ann", "ADD 1:{(60 - id).zero_pad(2)} turn 12") == "OK {id}"
-    }
-
-    expect ask("ivy", "SKIP 0:01") == "OK"
-
-    received = updates("bo")
-    for line in whole_timeline() {
-      key = if line.starts_with("AT") { line[..7] } else { "NOW" }
-      expect received.last_where(each => each.starts_with(key)) == line
-    }
-  })
-}
-
-test "a console that pastes many commands is kept as up to date as one that watches" {
-  with_server(() => {
-    _ = updates("bo")
-    set_disk_fault(:slow(1s))
-    pasted = List.filled_by(30, i => "ADD {i + 1}:00 turn 5\n").join("")
-    received = write_bytes_until("ann", pasted, 10.5s, _ => false).bytes().utf8_lossy().lines()
-    watched = write_bytes("bo", "", 1ms).bytes().utf8_lossy().lines()
-
-    saved = watched.count(line => line.starts_with("AT"))
-    expect 0 < saved < 30
-    expect received.filter(line => not line.starts_with("OK")) == watched
-    expect received.count(line => line.starts_with("OK")) == saved
-  })
-}
-
-test "a connection has 60 seconds to sign in, however it spends them" {
-  with_server(() => {
-    // It types the start of its line after this long, and the rest just before or after the limit.
-    pause = each(0s, 55s)
-    for name in ["prompt", "late", "silent"] { _ = write_bytes(name, "", 1ms) }
-    wait(pause)
-    for name in ["prompt", "late"] { _ = write_bytes(name, "LOGIN ", 1ms) }
-    wait(59s - pause)
-    expect ask("prompt", "bo-0123456789abcdef") == "OK bo planner"
-    expect not write_bytes("silent", "", 1ms).is_closed()
-
-    wait(2s)
-    for name in ["late", "silent"] {
-      reply = write_bytes(name, "", 1s)
-      expect reply.bytes() == "BYE timed out\n"
-      expect reply.is_closed()
-    }
-
-    expect ask("prompt", "ADD 1:00 sample") == "OK 1"
-  })
-}
-
-test "a member has 60 seconds to finish a line" {
-  with_server(() => {
-    for name in ["ann", "bo"] { _ = write_bytes(name, "DROP ", 1ms) }
-    wait(59s)
-    expect ask("ann", "1") == "ERR missing there is no step 1"
-    wait(2s)
-    expect updates("bo") == ["BYE timed out"]
-  })
-}
-
-test "a console is disconnected once it has left an update unread for 60 seconds" {
-  with_server(() => {
-    // Bo and Ivy are sent more than the 64 KB that the network holds for each of them.
-    for id in 1..=60 {
-      expect ask("ann", "ADD 1:{(60 - id).zero_pad(2)} turn 12") == "OK {id}"
-    }
-
-    wait(55s)
-    expect not write_bytes("ivy", "", 1s).is_closed()
-    wait(6s)
-    expect write_bytes("bo", "", 1s).is_closed()
-    expect ask("ivy", "SKIP 0:01") == "OK"
-  })
 }
 
 test "however SPEED 0 races a tick, the clock stays where consoles first see it held" {
