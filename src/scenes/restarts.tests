@@ -1,12 +1,15 @@
-// These tests run the real main on a simulated network, disk and clock.
+// What a restart keeps, and how it holds the clock.
 import server/scenarios { kill, move_clock, set_disk_fault, start, wait }
-import ./minutes
-import ./scenes/helpers {
+import ../minutes
+import ../timeline
+import ./helpers {
   Stop, ask, instruct, opening_summary, reconnect, restart, shown_clock, stop_server,
   whole_timeline, with_samples, with_server,
 }
 
 with scenarios
+
+// ## What's kept
 
 test "an acknowledged step survives a power failure" {
   with_server(() => {
@@ -14,6 +17,53 @@ test "an acknowledged step survives a power failure" {
     restart(:unplugged)
     expect ask("bo", "ADD 1:00 turn 5").starts_with("ERR taken")
     expect ask("bo", "ADD 1:01 turn 5") == "OK 2"
+  })
+}
+
+test "a report that's on its way survives a power failure, and is still hidden" {
+  with_server(() => {
+    instruct(["SKIP 0:10", "REPORT 0:05 idle 400 700"])
+    restart(:unplugged)
+    expect whole_timeline().size == 1
+    expect ask("ivy", "SKIP 0:25") == "OK"
+    expect whole_timeline()[0] == "AT 0:05 confirmed outcome=idle reported battery=400 free=700"
+  })
+}
+
+test "a restart at full speed keeps a replaced report and a moved step, and holds the clock" {
+  with_samples(["0:30", "0:45", "3:00"], () => {
+    instruct(["SKIP 0:30", "REPORT 0:30 failed 320 1900"])
+    expect ask("ivy", "REPORT 0:30 done 100 100") == "OK replaced failed 320 1900"
+    expect ask("ann", "MOVE 3 7:00") == "OK"
+    instruct(["SKIP 4:15", "SPEED 3600"])
+    stop_server(each(Stop.all))
+    start([])
+    wait(3s)
+    lines = whole_timeline()
+    expect lines[2].starts_with("AT 7:00 editable step=3 ")
+    expect lines[3]
+      == "NOW 4:15 speed=0 delay=0:20 sent-through=4:35 predicted battery=300 free=825"
+
+    reconnect()
+    expect ask("ivy", "SPEED 60") == "OK"
+    wait(5.5s)
+    expect shown_clock() == "4:20 speed=60"
+  })
+}
+
+// ## The clock
+
+test "after a restart, a step isn't sent before anyone is back" {
+  with_server(() => {
+    expect ask("ann", "ADD 3:00 sample") == "OK 1"
+    expect ask("ivy", "SPEED 3600") == "OK"
+    kill()
+    start([])
+    wait(3s)
+    expect whole_timeline() == [
+      "AT 3:00 editable step=1 by=ann action=sample predicted battery=750 free=1600",
+      opening_summary,
+    ]
   })
 }
 
@@ -31,30 +81,6 @@ test "mission time ignores the machine's date, and stands still while held or do
     expect ask("ivy", "SPEED 0") == "OK"
     wait(1m)
     expect shown_clock() == "0:04 speed=0"
-  })
-}
-
-test "a report that's on its way survives a power failure, and is still hidden" {
-  with_server(() => {
-    instruct(["SKIP 0:10", "REPORT 0:05 idle 400 700"])
-    restart(:unplugged)
-    expect whole_timeline().size == 1
-    expect ask("ivy", "SKIP 0:25") == "OK"
-    expect whole_timeline()[0] == "AT 0:05 confirmed outcome=idle reported battery=400 free=700"
-  })
-}
-
-test "after a restart, a step isn't sent before anyone is back" {
-  with_server(() => {
-    expect ask("ann", "ADD 3:00 sample") == "OK 1"
-    expect ask("ivy", "SPEED 3600") == "OK"
-    kill()
-    start([])
-    wait(3s)
-    expect whole_timeline() == [
-      "AT 3:00 editable step=1 by=ann action=sample predicted battery=750 free=1600",
-      opening_summary,
-    ]
   })
 }
 
@@ -89,26 +115,5 @@ test "however the server restarts, the clock stays as it was saved until an inst
     expect ask("ivy", "SPEED {speed}") == "OK"
     wait(3.5s)
     expect shown_clock() == "{minutes.format(6 * 60 + speed * 3 / 60)} speed={speed}"
-  })
-}
-
-test "a restart at full speed keeps a replaced report and a moved step, and holds the clock" {
-  with_samples(["0:30", "0:45", "3:00"], () => {
-    instruct(["SKIP 0:30", "REPORT 0:30 failed 320 1900"])
-    expect ask("ivy", "REPORT 0:30 done 100 100") == "OK replaced failed 320 1900"
-    expect ask("ann", "MOVE 3 7:00") == "OK"
-    instruct(["SKIP 4:15", "SPEED 3600"])
-    stop_server(each(Stop.all))
-    start([])
-    wait(3s)
-    lines = whole_timeline()
-    expect lines[2].starts_with("AT 7:00 editable step=3 ")
-    expect lines[3]
-      == "NOW 4:15 speed=0 delay=0:20 sent-through=4:35 predicted battery=300 free=825"
-
-    reconnect()
-    expect ask("ivy", "SPEED 60") == "OK"
-    wait(5.5s)
-    expect shown_clock() == "4:20 speed=60"
   })
 }
