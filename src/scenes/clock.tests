@@ -4,7 +4,7 @@ import sim
 import server/scenarios { set_disk_fault, wait }
 import ../minutes
 import ./helpers {
-  ask, instruct, race_instructors, shown_clock, updates, whole_timeline, with_server,
+  ask, everyone, instruct, race_instructors, shown_clock, updates, whole_timeline, with_server,
 }
 
 with scenarios
@@ -49,6 +49,20 @@ test "the minute that the clock is skipped to lasts a whole minute" {
     expect ask("ann", "MOVE 1 1:21") == "OK"
     wait(2s)
     expect ask("ann", "DROP 1").starts_with("ERR too-late")
+  })
+}
+
+test "the clock stops at the last minute, and then it's too late for any step" {
+  with_server(() => {
+    instruct(["SKIP 9999:58", "SPEED 3600"])
+    wait(1.5s)
+    for name in everyone {
+      expect updates(name, patience: 1ms).last()
+        == "NOW 9999:59 speed=0 delay=0:20 sent-through=10000:19 predicted battery=1000 free=2000"
+    }
+
+    expect ask("ann", "ADD 9999:59 turn 3")
+      == "ERR too-late commands have already left for every minute through 10000:19"
   })
 }
 

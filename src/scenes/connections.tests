@@ -1,6 +1,6 @@
 // Signing in, a connection's limits, and consoles that are slow.
 import server/scenarios { send_sigterm, set_disk_fault, wait, write_bytes, write_bytes_until }
-import ./helpers { ask, updates, whole_timeline, with_server }
+import ./helpers { ask, exchange, lines_of, rows_of, updates, whole_timeline, with_server }
 
 with scenarios
 
@@ -18,6 +18,13 @@ test "a stranger is turned away, and the lines after their first aren't run" {
     }
 
     expect ask("ann", "ADD 1:00 sample") == "OK 1"
+  })
+}
+
+test "a second LOGIN isn't a command, so a planner can't become an instructor" {
+  with_server(() => {
+    expect ask("ann", "LOGIN ivy-0123456789abcdef").starts_with("ERR syntax ")
+    expect ask("ann", "SKIP 0:10") == "ERR forbidden that command is for instructors"
   })
 }
 
@@ -57,6 +64,15 @@ test "a line that's too long ends the connection" {
     reply = write_bytes("ann", "x".repeat(600), 1s)
     expect reply.bytes() == "BYE that line is too long\n"
     expect reply.is_closed()
+  })
+}
+
+test "a line may have 512 bytes before its newline, and a longer one isn't run" {
+  with_server(() => {
+    expect ask("ann", "ADD 1:00 sample".pad_end(512)) == "OK 1"
+    expect exchange("ann", "ADD 2:00 sample".pad_end(513) + "\n") == ["BYE that line is too long"]
+    expect rows_of(updates("ivy"))
+      == ["AT 1:00 editable step=1 by=ann action=sample predicted battery=750 free=1600"]
   })
 }
 
@@ -117,8 +133,8 @@ test "a console that pastes many commands is kept as up to date as one that watc
     _ = updates("bo")
     set_disk_fault(:slow(1s))
     pasted = List.filled_by(30, i => "ADD {i + 1}:00 turn 5\n").join("")
-    received = write_bytes_until("ann", pasted, 10.5s, _ => false).bytes().utf8_lossy().lines()
-    watched = write_bytes("bo", "", 1ms).bytes().utf8_lossy().lines()
+    received = lines_of(write_bytes_until("ann", pasted, 10.5s, _ => false).bytes())
+    watched = updates("bo", patience: 1ms)
 
     saved = watched.count(line => line.starts_with("AT"))
     expect 0 < saved < 30

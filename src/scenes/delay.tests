@@ -1,6 +1,6 @@
 // Changing the light delay during a rehearsal.
 import tasks
-import server/scenarios { wait, write_bytes }
+import server/scenarios { wait }
 import ../minutes
 import ./helpers {
   Change, ask, batteries, check_under_faults, exchange, instruct, planned_rows, race_instructors,
@@ -86,9 +86,9 @@ test "the clock runs on through a change of delay" {
     instruct(["SKIP 4:00", "DELAY 0:10", "REPORT 4:00 idle 500 1800"])
     instruct(["SKIP 9:00", "SPEED 60", "DELAY 0:12"])
     wait(5.5s)
-    lines = write_bytes("bo", "", 1ms).bytes().utf8_lossy().lines()
+    lines = updates("bo", patience: 1ms)
     changed = lines.find_where(line => line.contains(" delay=0:12 ")) else panic("it wasn't shown")
-    expect lines[changed..].map(line => "{line}") == List.filled_by(6, minute => {
+    expect lines[changed..] == List.filled_by(6, minute => {
       "NOW 9:0{minute} speed=60 delay=0:12 sent-through=9:{minute + 12}"
         + " predicted battery=1000 free=2000"
     })

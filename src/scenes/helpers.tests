@@ -82,8 +82,13 @@ pub fn restart(stop: Stop, down_for: Duration = 0s) {
 // ## Sending commands
 
 // Sends text on the named connection, which stays open, and returns the lines that have arrived.
-pub fn exchange(console: Str, text: Str) -> List<Text> {
-  write_bytes(console, text, 2s).bytes().utf8_lossy().lines().map(line => "{line}")
+// If none have, it waits as long as `patience` for some.
+pub fn exchange(console: Str, text: Str, patience: Duration = 2s) -> List<Text> {
+  lines_of(write_bytes(console, text, patience).bytes())
+}
+
+pub fn lines_of(received: [u8]) -> List<Text> {
+  received.utf8_lossy().lines().map(line => "{line}")
 }
 
 // Returns the reply to a line without the updates around it, or "" if there was none.
@@ -94,9 +99,7 @@ pub fn ask(console: Str, line: Str) -> Text {
 }
 
 fn find_reply(received: [u8]) -> Text? {
-  text = received.utf8_lossy()
-  reply = try text.lines().first_where(line => line.starts_with("OK") or line.starts_with("ERR"))
-  "{reply}"
+  lines_of(received).first_where(line => line.starts_with("OK") or line.starts_with("ERR"))
 }
 
 // Ivy sends each line, and gets a plain OK.
@@ -127,7 +130,9 @@ pub fn shared_update(console: Str, line: Str, reply: Str) -> List<Text> {
 // ## Reading what consoles are shown
 
 // The lines that have arrived since this console was last read.
-pub fn updates(console: Str) -> List<Text> { exchange(console, "") }
+pub fn updates(console: Str, patience: Duration = 2s) -> List<Text> {
+  exchange(console, "", patience)
+}
 
 // The first update that a console which signs in now is sent.
 pub fn whole_timeline() -> List<Text> {

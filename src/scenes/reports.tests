@@ -120,6 +120,21 @@ test "the NOW line warns of each level for as long as it's short" {
   })
 }
 
+test "a turn can be added while the memory is overflowing, but a photo can't" {
+  with_server(() => {
+    expect ask("ann", "ADD 0:30 photo 10") == "OK 1"
+    expect ask("ann", "ADD 0:45 photo 50") == "OK 2"
+    instruct(["SKIP 0:50", "REPORT 0:30 done 900 0"])
+    expect shared_update("ann", "ADD 1:11 turn 3", "OK 3") == [
+      "AT 1:11 editable step=3 by=ann action=turn:3 predicted battery=881 free=-795",
+      "NOW 0:50 speed=0 delay=0:20 sent-through=1:10 predicted battery=840 free=-900"
+        + " trouble=memory",
+    ]
+    expect ask("ann", "ADD 1:12 photo 1")
+      == "ERR memory the step at 1:12 would overflow the memory by 810 MB"
+  })
+}
+
 // ## Races
 
 test "when two instructors confirm a minute at once, only the one who is told OK is ever shown" {

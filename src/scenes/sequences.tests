@@ -3,7 +3,7 @@ import tasks
 import server/scenarios { wait }
 import ./helpers {
   Change, ask, batteries, check_under_faults, instruct, opening_summary, planned_rows, restart,
-  shared_update, updates, whole_timeline, with_attempt, with_server,
+  rows_of, shared_update, updates, whole_timeline, with_attempt, with_server,
 }
 
 with scenarios
@@ -77,6 +77,25 @@ test "a sequence in trouble can be put off by any of its steps, but not brought 
       == ["3:10 editable 610", "3:11 editable 572", "3:14 editable 328", "3:15 editable 300"]
     expect moved[4..8].all(line => line.contains(" sequence=2 by=ann "))
     expect not moved.any(line => line.contains("trouble"))
+  })
+}
+
+test "a move that helps every step's battery is refused if it overflows the memory" {
+  with_server(() => {
+    expect ask("ann", "ADD 3:00 photo 100") == "OK 1"
+    expect ask("ann", "SEQUENCE 1:00 turn 90, turn 90, turn 90, sample") == "OK 2"
+    expect ask("ivy", "SKIP 0:20") == "OK"
+    reported = shared_update("ivy", "REPORT 0:00 idle 100 2000", "OK")
+    expect reported.first() == "AT 0:00 confirmed outcome=idle reported battery=100 free=2000"
+    expect reported.last()
+      == "NOW 0:20 speed=0 delay=0:20 sent-through=0:40 predicted battery=140 free=2000"
+        + " trouble=battery trouble-sent=0 trouble-editable=5"
+
+    expect ask("ann", "MOVE 2 4:16")
+      == "ERR memory the step at 4:19 would overflow the memory by 5 MB"
+    expect rows_of(shared_update("ann", "MOVE 2 4:17", "OK")).last()
+      == "AT 4:20 editable step=5 sequence=2 by=ann action=sample predicted battery=80 free=0"
+        + " trouble=battery"
   })
 }
 

@@ -2,8 +2,8 @@
 import tasks
 import server/scenarios
 import ./helpers {
-  Change, ask, check_under_faults, exchange, opening_summary, updates, whole_timeline, with_samples,
-  with_server,
+  Change, ask, check_under_faults, everyone, exchange, opening_summary, updates, whole_timeline,
+  with_samples, with_server,
 }
 
 with scenarios
@@ -48,6 +48,16 @@ test "consoles are told which minute a moved or dropped step has left" {
       opening_summary,
     ]
     expect exchange("bo", "DROP 1\n") == ["OK", "GONE 2:00", opening_summary]
+  })
+}
+
+test "a command that leaves everything as it was gets OK, and makes no update" {
+  with_samples(["1:00"], () => {
+    for name in everyone { _ = updates(name) }
+    for (console, line) in [("ann", "MOVE 1 1:00"), ("ivy", "SKIP 0:00"), ("ivy", "SPEED 0")] {
+      expect exchange(console, "{line}\n") == ["OK"]
+      for name in everyone { expect updates(name).is_empty() }
+    }
   })
 }
 
