@@ -7,8 +7,13 @@ import os
 import socket
 import subprocess
 import time
+from pathlib import Path
 
-MAX_STEPS, MAX_REPORTS, WATCHERS = 2000, 4000, 100
+MAX_STEPS = 2000
+IDLE_CUTOFF = 4000  # Once there are this many reports, only a step's can be added.
+MAX_REPORTS = IDLE_CUTOFF + MAX_STEPS
+WATCHERS = 100
+
 PORT = int(os.environ["PORT"])
 TOKENS = {"ann": "ann-0123456789abcdef", "ivy": "ivy-0123456789abcdef"}
 COMMAND = [os.environ["PROGRAM"], "--listen", f"127.0.0.1:{PORT}", "--instructor", "ivy"]
@@ -27,6 +32,33 @@ def running_server(**options):
     finally:
         server.kill()
         server.wait()
+
+
+@contextlib.contextmanager
+def restarted_server(witness):
+    """Starts a killed server again, and checks that it shows what `witness` was last shown."""
+    with running_server() as server:
+        restored = Console("ann")
+        assert (restored.rows, restored.summary) == (witness.rows, witness.summary)
+        yield server, restored
+
+
+def check_restart(witness):
+    """The same, for a script that has nothing more to do with the server."""
+    with restarted_server(witness):
+        pass
+
+
+def restore_old_rehearsal(journal, file_name):
+    """Lays out a data folder around a journal that an earlier build wrote as `file_name`.
+
+    The store has two files, and keeps its journal in one at a time. It leaves the other with just a
+    blank 64-byte header, which is a line of dashes between two newlines.
+    """
+    blank_header = b"\n" + b"-" * 62 + b"\n"
+    Path("data").mkdir(mode=0o700)
+    for name in ["state.0", "state.1"]:
+        Path("data", name).write_bytes(journal if name == file_name else blank_header)
 
 
 @contextlib.contextmanager

@@ -8,7 +8,8 @@ import lzma
 import shutil
 from pathlib import Path
 
-from harness import MAX_REPORTS, MAX_STEPS, Console, clock, running_server, timed
+from harness import IDLE_CUTOFF, MAX_REPORTS, MAX_STEPS
+from harness import Console, check_restart, clock, restore_old_rehearsal, running_server, timed
 
 
 def fill_with_idle_reports():
@@ -16,15 +17,8 @@ def fill_with_idle_reports():
         Console("ann").command(f"ADD {at} sample")
     ivy = Console("ivy")
     ivy.command("SKIP 70:00")
-    for minute in range(MAX_REPORTS):
+    for minute in range(IDLE_CUTOFF):
         ivy.command(f"REPORT {clock(minute)} idle 1000 2000")
-
-
-def restore_old_rehearsal():
-    journal = Path(__file__).with_name("full-of-reports.journal.xz").read_bytes()
-    Path("data").mkdir(mode=0o700)
-    Path("data/state.0").write_bytes(lzma.decompress(journal))
-    Path("data/state.1").write_text(f"\n{'-' * 62}\n")
 
 
 def check_that_a_failure_is_reported():
@@ -36,13 +30,11 @@ def check_that_a_failure_is_reported():
         ivy.command("REPORT 66:40 idle 1000 2000", "ERR full")
         ivy.command("SKIP 70:20")
         latest = Console("ann")
-        assert len(latest.rows) == MAX_REPORTS + 2
+        assert len(latest.rows) == IDLE_CUTOFF + 2
         assert latest.rows["70:00"].startswith("70:00 confirmed step=1 ")
         assert latest.rows["71:00"].endswith(" battery=190 free=1600 trouble=battery")
 
-    with running_server():
-        restored = Console("ann")
-        assert (restored.rows, restored.summary) == (latest.rows, latest.summary)
+    check_restart(latest)
 
 
 def check_that_every_step_is_reported():
@@ -63,7 +55,7 @@ def check_that_every_step_is_reported():
 
     with running_server():
         rows = Console("ann").rows.values()
-        assert sum(" confirmed " in row for row in rows) == MAX_REPORTS + MAX_STEPS
+        assert sum(" confirmed " in row for row in rows) == MAX_REPORTS
 
 
 with running_server():
@@ -71,6 +63,7 @@ with running_server():
 check_that_a_failure_is_reported()
 
 shutil.rmtree("data")
-restore_old_rehearsal()
+journal = Path(__file__).with_name("full-of-reports.journal.xz").read_bytes()
+restore_old_rehearsal(lzma.decompress(journal), "state.0")
 check_that_a_failure_is_reported()
 check_that_every_step_is_reported()

@@ -5,8 +5,8 @@ import resource
 import socket
 import subprocess
 
-from harness import COMMAND, MAX_REPORTS, MAX_STEPS, PORT, TOKENS, WATCHERS
-from harness import Console, clock, environment, running_server, timed
+from harness import COMMAND, IDLE_CUTOFF, MAX_REPORTS, MAX_STEPS, PORT, TOKENS, WATCHERS
+from harness import Console, clock, environment, restarted_server, running_server, timed
 
 
 def check_bad_settings():
@@ -31,15 +31,15 @@ def check_full_server():
 def fill_timeline():
     """Adds turns that use just what the sun gives, so each prediction depends on all before it."""
     ann, ivy = Console("ann"), Console("ivy")
-    first_step = MAX_REPORTS + 100
-    ivy.command(f"SKIP {clock(MAX_REPORTS + 20)}")
-    for minute in range(MAX_REPORTS):
+    first_step = IDLE_CUTOFF + 100
+    ivy.command(f"SKIP {clock(IDLE_CUTOFF + 20)}")
+    for minute in range(IDLE_CUTOFF):
         ivy.command(f"REPORT {clock(minute)} idle 500 2000")
-    ann.read_until(lambda: len(ann.rows) == MAX_REPORTS)
+    ann.read_until(lambda: len(ann.rows) == IDLE_CUTOFF)
     for minute in range(first_step, first_step + MAX_STEPS):
         ann.command(f"ADD {clock(minute)} turn 6")
     ann.command("ADD 9999:59 sample", "ERR full")
-    ivy.command(f"REPORT {clock(MAX_REPORTS)} idle 1 1", "ERR full")
+    ivy.command(f"REPORT {clock(IDLE_CUTOFF)} idle 1 1", "ERR full")
 
 
 check_bad_settings()
@@ -60,7 +60,7 @@ with running_server() as server:
         for minute in range(20):
             ann.command(f"MOVE 1 9999:{minute:02}")
 
-    ivy.command(f"SKIP {clock(MAX_REPORTS + 90)}")
+    ivy.command(f"SKIP {clock(IDLE_CUTOFF + 90)}")
     with timed("two delays that are refused, and one that sends steps"):
         ivy.command("DELAY 0:01", "ERR sent")
         ivy.command("DELAY 9999:59", "ERR confirmed")
@@ -68,18 +68,16 @@ with running_server() as server:
     ann.command("DROP 31", "ERR too-late")
 
     ivy.command("SPEED 3600")
-    ivy.read_until(lambda: " sent " in ivy.rows[clock(MAX_REPORTS + 150)])
+    ivy.read_until(lambda: " sent " in ivy.rows[clock(IDLE_CUTOFF + 150)])
     ivy.command("SPEED 0")
     latest = Console("ann")
-    assert len(latest.rows) == MAX_STEPS + MAX_REPORTS
+    assert len(latest.rows) == MAX_REPORTS
     for watcher in watchers:
         watcher.read_until(lambda: watcher.summary == latest.summary)
         assert watcher.rows == latest.rows
     os.system(f"grep VmHWM /proc/{server.pid}/status")
 
-with running_server() as server:
-    restored = Console("ann")
-    assert (restored.rows, restored.summary) == (latest.rows, latest.summary)
+with restarted_server(latest) as (server, restored):
     server.terminate()
     assert restored.read() == "BYE the server is stopping\n"
     assert server.wait(10) == 0

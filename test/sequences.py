@@ -1,6 +1,6 @@
 #!/usr/bin/env python3
 """Fills the built server with the longest sequences, and edits and sends them before many consoles."""
-from harness import MAX_STEPS, WATCHERS, Console, clock, running_server, timed
+from harness import MAX_STEPS, WATCHERS, Console, clock, restarted_server, running_server, timed
 
 ITEMS = " , wait 60 , ".join(["turn -180"] * 20)
 LENGTH = 19 * 61 + 1  # in minutes
@@ -35,10 +35,7 @@ with running_server():
     assert " step=1981 sequence=1981 " in latest.rows[clock(LAST_MINUTE - LENGTH + 1)]
     assert all(watcher.rows == latest.rows for watcher in watchers)
 
-with running_server():
-    restored = Console("ann")
-    assert (restored.rows, restored.summary) == (latest.rows, latest.summary)
-
+with restarted_server(latest):
     ivy, watchers = Console("ivy"), [Console("ann") for _ in range(WATCHERS)]
     with timed("sending the rest by the longest delay, and showing it on every console"):
         ivy.command("DELAY 9999:59")

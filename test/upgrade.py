@@ -6,12 +6,12 @@ The zeros that padded it have been cut off. It had dropped step 4, and a report 
 """
 from pathlib import Path
 
-from harness import Console, running_server
+from harness import Console, check_restart, restore_old_rehearsal, running_server
+
+PADDED_SIZE = 69632  # in bytes, before the zeros were cut off
 
 journal = Path(__file__).with_name("before-sequences.journal").read_bytes()
-Path("data").mkdir(mode=0o700)
-Path("data/state.0").write_text(f"\n{'-' * 62}\n")
-Path("data/state.1").write_bytes(journal.ljust(69632, b"\0"))
+restore_old_rehearsal(journal.ljust(PADDED_SIZE, b"\0"), "state.1")
 
 with running_server():
     ann, ivy = Console("ann"), Console("ivy")
@@ -36,6 +36,4 @@ with running_server():
     assert latest.rows["0:45"] == "0:45 confirmed outcome=idle reported battery=900 free=2000"
     assert latest.rows["5:02"].startswith("5:02 editable step=6 sequence=5 ")
 
-with running_server():
-    restored = Console("ann")
-    assert (restored.rows, restored.summary) == (latest.rows, latest.summary)
+check_restart(latest)
