@@ -24,8 +24,8 @@ def environment(tokens):
 
 
 @contextlib.contextmanager
-def running_server(**options):
-    server = subprocess.Popen(COMMAND, env=environment(TOKENS), stdout=subprocess.PIPE, **options)
+def running_server(tokens=TOKENS, **options):
+    server = subprocess.Popen(COMMAND, env=environment(tokens), stdout=subprocess.PIPE, **options)
     try:
         assert server.stdout.readline().startswith(b"listening")
         yield server
@@ -73,11 +73,11 @@ def clock(minute):
 
 
 class Console:
-    def __init__(self, name):
+    def __init__(self, name, token=None):
         self.socket = socket.create_connection(("127.0.0.1", PORT), timeout=60)
         self.lines = self.socket.makefile()
         self.rows, self.summary = {}, ""
-        self.command(f"LOGIN {TOKENS[name]}")
+        self.command(f"LOGIN {token or TOKENS[name]}", f"OK {name} ")
         self.read_until(lambda: self.summary)
 
     def read(self):

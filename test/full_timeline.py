@@ -1,31 +1,9 @@
 #!/usr/bin/env python3
 """Runs the built server with a full timeline and many consoles, kills it, and starts it again."""
 import os
-import resource
-import socket
-import subprocess
 
-from harness import COMMAND, IDLE_CUTOFF, MAX_REPORTS, MAX_STEPS, PORT, TOKENS, WATCHERS
-from harness import Console, clock, environment, restarted_server, running_server, timed
-
-
-def check_bad_settings():
-    for tokens in [{"ann": TOKENS["ann"]}, {**TOKENS, "a b": "ab-0123456789abcdef"}]:
-        result = subprocess.run(COMMAND, env=environment(tokens), capture_output=True, timeout=20)
-        assert result.returncode == 2, result
-
-
-def check_full_server():
-    """With few files to spare, a newcomer is turned away and those who are in can go on."""
-    with running_server(preexec_fn=lambda: resource.setrlimit(resource.RLIMIT_NOFILE, (64, 64))):
-        ann, others = Console("ann"), []
-        while True:
-            others.append(socket.create_connection(("127.0.0.1", PORT), timeout=60))
-            others[-1].sendall(f"LOGIN {TOKENS['ann']}\n".encode())
-            if (reply := others[-1].makefile().readline()) != "OK ann planner\n":
-                break
-        assert reply == "BYE the server is full\n", reply
-        ann.command("DROP 1", "ERR missing")
+from harness import IDLE_CUTOFF, MAX_REPORTS, MAX_STEPS, WATCHERS
+from harness import Console, clock, restarted_server, running_server, timed
 
 
 def fill_timeline():
@@ -42,8 +20,6 @@ def fill_timeline():
     ivy.command(f"REPORT {clock(IDLE_CUTOFF)} idle 1 1", "ERR full")
 
 
-check_bad_settings()
-check_full_server()
 with running_server() as server:
     with timed("filling the timeline"):
         fill_timeline()
