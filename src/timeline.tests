@@ -65,7 +65,7 @@ test "a step is sent at the last minute that its command could leave" {
   expect state.skip_to(39) fails :past(40)
 }
 
-test "the delay can change once there's a step or the clock has moved, and edits go by it" {
+test "edits go by the delay in force, whether it's longer or shorter than before" {
   var state = Timeline {}, planned = timeline_with([(60, :sample)])
   state.set_delay(90)
   expect state.add_step("ann", 90, :sample) fails :too_late(90)
