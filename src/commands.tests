@@ -4,6 +4,8 @@ import random
 import ./mirror { Mirror }
 import ./team
 
+// ## The model
+
 data Planned {
   id: Int,
   author: Text,
@@ -166,28 +168,42 @@ fn Model.skip(edit self, to: Int) -> Text {
   "OK"
 }
 
+// ## Drawing commands
+
+// A choice that's listed twice is twice as likely.
+fn draw<T: Copy>(choices: [T], edit rng: random.Rng) -> T { choices[rng.below(choices.size)] }
+
+fn draw_by_odds<T: Copy>(choices: [T], odds: fn(T) -> Size, edit rng: random.Rng) -> T {
+  draw(choices.flat_map(choice => List.filled(odds(choice), choice)), edit rng)
+}
+
+type StepKind = turn | photo | sample
+
 fn draw_step(id: Int, author: Str, at: Int, edit rng: random.Rng) -> Planned {
-  match rng.below(3) {
-    0 => {
+  match draw(StepKind.all, edit rng) {
+    :turn => {
       angle = 1 + rng.below(180)
-      action = "turn:{["", "-"][rng.below(2)]}{angle}"
+      action = "turn:{draw([angle, -angle], edit rng)}"
       Planned { id, author, at, action, energy: (angle + 2) / 3, data_size: 0 }
     }
-    1 => {
+    :photo => {
       frames = 1 + rng.below(100)
       action = "photo:{frames}"
       Planned { id, author, at, action, energy: 2 * frames, data_size: 20 * frames }
     }
-    else => Planned { id, author, at, action: "sample", energy: 250, data_size: 400 }
+    :sample => Planned { id, author, at, action: "sample", energy: 250, data_size: 400 }
   }
 }
 
+type DelayKind = near_sent_step | near_confirmed_report | unrelated
+
 // Most are close to one that only just keeps the last step sent, or the last report confirmed.
 fn Model.draw_delay(self, edit rng: random.Rng) -> Int {
-  margin = match rng.below(3) {
-    0 => @steps.map(step => step.at - @now).filter(lead => 0 < lead <= @delay).max()
-    1 => @reports.keys().map(at => @now - at).filter(age => @delay <= age <= 90).min()
-    else => none
+  margin = match draw(DelayKind.all, edit rng) {
+    :near_sent_step => @steps.map(step => step.at - @now).filter(lead => 0 < lead <= @delay).max()
+    :near_confirmed_report =>
+      @reports.keys().map(at => @now - at).filter(age => @delay <= age <= 90).min()
+    :unrelated => none
   }
 
   edge = margin else return 1 + rng.below(30)
@@ -198,9 +214,9 @@ fn Model.draw_delay(self, edit rng: random.Rng) -> Int {
 fn Model.try_sequence(edit self, author: Str, first: Int, edit rng: random.Rng) -> (Text, Text) {
   number = @count + 1
   var steps = List<Planned>(), items = List<Text>(), at = first
-  for id in number..number + 2 + rng.below([1, 4, 19][rng.below(3)]) {
+  for id in number..number + 2 + rng.below(draw([1, 4, 19], edit rng)) {
     if id > number and rng.below(3) == 0 {
-      wait = 1 + rng.below([3, 3, 10, 60][rng.below(4)])
+      wait = 1 + rng.below(draw([3, 3, 10, 60], edit rng))
       items.push("wait {wait}")
       at += wait
     }
@@ -222,20 +238,34 @@ fn Model.try_sequence(edit self, author: Str, first: Int, edit rng: random.Rng) 
   (line, if answer == "OK" { "OK {number}" } else { answer })
 }
 
+// A nudge is a short move, which lands a sequence on its own minutes.
+table PlanningKind | odds_without_sequences: Size | odds: Size {
+  move             | 1                            | 1
+  drop             | 1                            | 1
+  add              | 4                            | 4
+  sequence         | 0                            | 2
+  nudge            | 0                            | 2
+}
+
 // Gives the model a random command of a planner's, and returns its line and the model's answer.
 fn Model.try_planning(edit self, author: Str, edit rng: random.Rng) -> (Text, Text) {
   soon = max(@now + @delay - 5 + rng.below(40), 0)
   recent_id = max(@count + 1 - rng.below(6), 1)
-  match rng.below(if @draws_sequences { 10 } else { 6 }) {
-    0 => ("MOVE {recent_id} {clock(soon)}", @move(recent_id, soon))
-    1 => ("DROP {recent_id}", @move(recent_id, none))
-    6 | 7 => @try_sequence(author, soon, edit rng)
-    8 | 9 => {  // A short move, which lands a sequence on its own minutes.
+  drawn = draw_by_odds(
+    PlanningKind.all,
+    kind => if @draws_sequences { kind.odds } else { kind.odds_without_sequences },
+    edit rng,
+  )
+  match drawn {
+    :move => ("MOVE {recent_id} {clock(soon)}", @move(recent_id, soon))
+    :drop => ("DROP {recent_id}", @move(recent_id, none))
+    :sequence => @try_sequence(author, soon, edit rng)
+    :nudge => {
       at = @steps.first_where(step => step.id == recent_id)?.at else soon
       to = max(at - 3 + rng.below(7), 0)
       ("MOVE {recent_id} {clock(to)}", @move(recent_id, to))
     }
-    else => {
+    :add => {
       step = draw_step(@count + 1, author, soon, edit rng)
       answer = @place([step])
       if answer == "OK" { @count = step.id }
@@ -245,27 +275,34 @@ fn Model.try_planning(edit self, author: Str, edit rng: random.Rng) -> (Text, Te
   }
 }
 
-// The same, for an instructor's.
+table InstructingKind | odds: Size {
+  delay               | 2
+  speed               | 1
+  skip                | 3
+  report              | 5
+}
+
+// Does as `try_planning` does, with a command of an instructor's.
 fn Model.try_instructing(edit self, edit rng: random.Rng) -> (Text, Text) {
-  match rng.below(11) {
-    0 | 10 => {
+  match draw_by_odds(InstructingKind.all, kind => kind.odds, edit rng) {
+    :delay => {
       delay = @draw_delay(edit rng)
       ("DELAY {clock(delay)}", @set_delay(delay))
     }
-    1 => {
-      @speed = [0, 0, 60, 120][rng.below(4)]
+    :speed => {
+      @speed = draw([0, 0, 60, 120], edit rng)
       ("SPEED {@speed}", "OK")
     }
-    2..=4 => {
+    :skip => {
       to = max(@now - 1 + rng.below(7), 0)
       ("SKIP {clock(to)}", @skip(to))
     }
-    else => {
+    :report => {
       // A report is drawn near one of its two deadlines: its own minute, or its arrival. Few of
       // those would replace one, so a third are for the latest minute that has been reported.
-      near_deadline = max(@now - [0, @delay][rng.below(2)] + 2 - rng.below(6), 0)
+      near_deadline = max(@now - draw([0, @delay], edit rng) + 2 - rng.below(6), 0)
       at = if rng.below(3) == 0 { @reports.keys().max() else near_deadline } else { near_deadline }
-      outcome = ["done", "failed", "idle"][rng.below(3)]
+      outcome = draw(["done", "failed", "idle"], edit rng)
       reading = Reading { outcome, battery: rng.below(1001), free: rng.below(2001) }
       ("REPORT {clock(at)} {outcome} {reading.battery} {reading.free}", @report(at, reading))
     }
@@ -288,13 +325,11 @@ fn Model.try_something(edit self, member: Member, edit rng: random.Rng) -> (Text
 }
 
 fn draw_member(edit rng: random.Rng) -> Member {
-  match rng.below(5) {
-    0 | 1 => team.signed_in_as("ann", :planner)
-    2 => team.signed_in_as("bo", :planner)
-    3 => team.signed_in_as("ivy", :instructor)
-    else => team.signed_in_as("jo", :instructor)
-  }
+  name = draw(["ann", "ann", "bo", "ivy", "jo"], edit rng)
+  team.signed_in_as(name, if name is "ivy" | "jo" { :instructor } else { :planner })
 }
+
+// ## Comparing the code with the model
 
 fn answer_to(edit state: Timeline, member: Member, line: Str) -> Text {
   command = protocol.parse_command(line) else panic("{line} isn't a command")
@@ -328,11 +363,17 @@ fn Screen.refresh(edit self, state: Timeline) {
   }
 }
 
-// Returns the first words of the answers that came up, with those to a DELAY marked, and
-// "OK replaced" if a report was.
-fn rehearse(seed: u64, delay: timeline.Delay, length: Int, draws_sequences: Bool) -> Set<Text> {
+data Exchange { line: Text, answer: Text }
+
+// Returns each command that was drawn, with the answer that the code and the model agreed on.
+fn rehearse(
+  seed: u64,
+  delay: timeline.Delay,
+  length: Int,
+  draws_sequences: Bool,
+) -> List<Exchange> {
   var rng = random.new(seed), model = Model { delay, draws_sequences }, state = timeline.empty()
-  var quick = Screen {}, slow = Screen {}, answers = Set<Text>()
+  var quick = Screen {}, slow = Screen {}, exchanges = List<Exchange>()
   state.set_delay(delay)
   for turn in 0..length {
     before = copy state
@@ -343,10 +384,7 @@ fn rehearse(seed: u64, delay: timeline.Delay, length: Int, draws_sequences: Bool
       member = draw_member(edit rng)
       (line, expected) = model.try_something(member, edit rng)
       expect (line, answer_to(edit state, member, line)) == (line, expected)
-      if expected.starts_with("OK replaced ") { answers.add("OK replaced") }
-      answers.add(
-        if line.starts_with("DELAY") { "DELAY {expected}" } else { "{expected.cut(' ').0}" }
-      )
+      exchanges.push(Exchange { line, answer: expected })
     }
 
     expect timeline.finish_change(before, edit state)
@@ -359,7 +397,7 @@ fn rehearse(seed: u64, delay: timeline.Delay, length: Int, draws_sequences: Bool
     }
   }
 
-  answers
+  exchanges
 }
 
 // The model steps through every minute, so a longer delay would only make it slow.
@@ -376,10 +414,21 @@ test "so does any rehearsal with sequences" (seed: u64, delay: ShortDelay) {
   _ = rehearse(seed, delay, 80, draws_sequences: true)
 }
 
+// The different words that the answers begin with, in order.
+fn first_words(exchanges: [Exchange]) -> List<Text> {
+  Set.of(exchanges.map(exchange => "{exchange.answer.cut(' ').0}")).keys().sorted()
+}
+
 test "a long rehearsal agrees with the model on every kind of answer" {
   (seed, delay) = each((u64(1), 1), (u64(2), 7), (u64(3), 45))
-  expect rehearse(seed, delay, 700, each(false, true)).keys().sorted() == [
-    "DELAY OK", "DELAY confirmed", "DELAY forbidden", "DELAY sent", "OK", "OK replaced", "battery",
-    "confirmed", "forbidden", "future", "memory", "missing", "outcome", "past", "taken", "too-late",
+  exchanges = rehearse(seed, delay, 700, each(false, true))
+  expect exchanges.any(exchange => exchange.answer.starts_with("OK replaced "))
+
+  // A DELAY shares words with a REPORT, so each has to come up by itself.
+  expect first_words(exchanges.filter(exchange => exchange.line.starts_with("DELAY")))
+    == ["OK", "confirmed", "forbidden", "sent"]
+  expect first_words(exchanges.filter(exchange => not exchange.line.starts_with("DELAY"))) == [
+    "OK", "battery", "confirmed", "forbidden", "future", "memory", "missing", "outcome", "past",
+    "taken", "too-late",
   ]
 }

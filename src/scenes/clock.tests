@@ -85,25 +85,29 @@ fn Stopwatch.catch_up(edit self) {
   @read_at = Clock.monotonic()
 }
 
+type Turn = set_speed | skip | long_wait | short_wait
+
+const turn_odds: List<Turn> = [:set_speed, :set_speed, :skip, :long_wait, :short_wait, :short_wait]
+
 fn Stopwatch.try_something(edit self, edit rng: random.Rng) {
   @catch_up()
-  match rng.below(6) {
-    0 | 1 => {
+  match turn_odds[rng.below(turn_odds.size)] {
+    :set_speed => {
       @allowed_loss += 1s * @speed
       @allowed_gain += latency * @speed
       @speed = [0, 1, 1 + rng.below(120), 1 + rng.below(3_600)][rng.below(4)]
       @allowed_loss += latency * @speed
       expect ask("ivy", "SPEED {@speed}") == "OK"
     }
-    2 => {
+    :skip => {
       to = (@time + @allowed_gain + latency * @speed).seconds() / 60 + 1 + rng.below(90)
       @time = 1m * to
       @allowed_loss = latency * @speed
       @allowed_gain = 0s
       expect ask("ivy", "SKIP {to / 60}:{(to % 60).zero_pad(2)}") == "OK"
     }
-    3 => wait(1ms * rng.below(70_000))
-    else => wait(1ms * rng.below(2_000))
+    :long_wait => wait(1ms * rng.below(70_000))
+    :short_wait => wait(1ms * rng.below(2_000))
   }
 }
 
