@@ -1,10 +1,10 @@
 // Carries out a member's command, if their role allows it.
-import ./forecast { Report }
+import ./minutes { Minute }
 import ./protocol { Command }
+import ./records { Report }
 import ./refusal { Refusal }
 import ./team { Member, Role }
 import ./timeline { Timeline }
-import ./minutes { Minute }
 
 fn role_for(command: Command) -> Role {
   match command {

@@ -1,19 +1,8 @@
 // Predicts the spacecraft's levels along the timeline, and finds the steps that are in trouble.
-import ./craft { Action, Levels }
+import ./craft { Levels }
 import ./minutes { Minute }
+import ./records { Report, Step }
 import ./refusal { Refusal }
-import ./team { Name }
-
-pub type StepId = Int where it >= 1
-
-// A sequence has the number of its first step.
-pub data Step { id: StepId, author: Name, action: Action, sequence: StepId? = none }
-
-// A report for a minute that has no step says `idle`.
-pub type Outcome = done | failed | idle
-
-// What really happened in one minute, and the levels at its end.
-pub data Report { outcome: Outcome, levels: Levels } where levels.are_possible()
 
 // What the ground knows of one minute. `report` is none until it has arrived.
 pub data Entry { at: Minute, step: Step?, report: Report? }

@@ -1,8 +1,9 @@
 // Keeps one console's copy of the timeline up to date, by sending it the lines that have changed.
 // A slow console skips ahead to the latest state, so nothing queues up for it.
 import ./craft { Action, Levels }
-import ./forecast { Row, Shortfall, Step }
+import ./forecast { Row, Shortfall }
 import ./minutes { Minute }
+import ./records { Step }
 import ./timeline { Timeline }
 
 // All that a console is shown of a timeline.

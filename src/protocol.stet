@@ -1,7 +1,7 @@
 // Reads the lines that a console sends. README.md lists them.
 import ./craft { Action, Degrees, Frames, Levels }
-import ./forecast { Outcome, Report, StepId }
 import ./minutes { Minute }
+import ./records { Outcome, Report, StepId }
 import ./sequences { Cue, Sequence }
 import ./timeline { Delay, Speed }
 

@@ -4,8 +4,8 @@ part proofs/sequences
 
 import server/store
 import ./craft { Action }
-import ./forecast { Step, StepId }
 import ./minutes { Minute }
+import ./records { Step, StepId }
 import ./refusal { Refusal }
 import ./team { Name }
 

@@ -4,8 +4,9 @@ part budget, proofs/timeline
 import server/saved_state
 import server/store
 import ./craft { Action }
-import ./forecast { Entry, Report, Row, Step, StepId }
+import ./forecast { Entry, Row }
 import ./minutes { Minute }
+import ./records { Report, Step, StepId }
 import ./refusal { Refusal }
 import ./sequences { Sequence }
 import ./team { Name }

@@ -14,7 +14,7 @@ fn timeline_with(steps: [(Minute, Action)]) -> Timeline {
   state
 }
 
-fn reading(outcome: forecast.Outcome, battery: Int, free_memory: Int) -> Report {
+fn reading(outcome: records.Outcome, battery: Int, free_memory: Int) -> Report {
   Report { outcome, levels: craft.Levels { battery, free_memory } }
 }
 
