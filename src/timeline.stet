@@ -1,4 +1,5 @@
 // The saved state of a rehearsal, and every way that it can change. Nothing here waits.
+part timeline/delay
 part budget, proofs/timeline
 
 import server/saved_state
@@ -55,8 +56,7 @@ pub Timeline is saved_state.Stored {
     kept_clock = tx.keeps_rule("the clock never goes back", after.now >= before.now)
     proved require kept_clock
 
-    delay_undoes_nothing = after.delay == before.delay
-      or (recalled_step(before, after) is none and unconfirmed_report(before, after) is none)
+    delay_undoes_nothing = after.delay == before.delay or not takes_something_back(before, after)
     kept_delay = tx.keeps_rule("a new delay takes back no step or report", delay_undoes_nothing)
     proved require kept_delay
 
@@ -116,24 +116,6 @@ pub proof fn single_steps_are_valid(state: Timeline) {
   require state.has_unique_ids(), every at: Minute { state.steps.row(at)?.sequence is none }
 
   claim state.is_valid()
-}
-
-// A step that has been sent is still there, and still out of reach.
-spec fn recalls_no_step(before: Timeline, after: Timeline) -> Bool {
-  every at: Minute {
-    if before.steps.row(at) is some(step) and not before.can_reach(at) {
-      after.steps.row(at) == step and not after.can_reach(at)
-    }
-  }
-}
-
-// A report that has arrived has still arrived, and says the same.
-spec fn unconfirms_no_report(before: Timeline, after: Timeline) -> Bool {
-  every at: Minute {
-    if before.has_heard_of(at) {
-      after.has_heard_of(at) and after.reports.row(at) == before.reports.row(at)
-    }
-  }
 }
 
 // No sequence loses a step, gains one or changes its spacing.
@@ -610,40 +592,4 @@ pub fn Timeline.pass(edit self, elapsed: Size, from: MissionClock) -> MissionClo
   @now = min(@now + elapsed, minutes.last_minute)
   if @now == minutes.last_minute { @set_speed(0) }
   @clock()
-}
-
-// ## The delay
-
-pub spec fn Timeline.can_set_delay(self, delay: Delay) -> Bool {
-  after = Timeline { ..self, delay }
-  recalls_no_step(self, after) and unconfirms_no_report(self, after)
-}
-
-// What's sent and what's confirmed are worked out from the delay, so a new one mustn't undo either.
-pub fn Timeline.set_delay(edit self, delay: Delay) {
-  claim if (old self).is_valid() { succeeds == (old self).can_set_delay(delay) }
-  claim identical(self, if succeeds { Timeline { ..old self, delay } } else { old self })
-
-  var draft = copy self
-  draft.delay = delay
-  if recalled_step(self, draft) is some(at) {
-    first = sequences.minutes_with(@steps, at)[0]  // A sequence is sent by its first step.
-    fail Refusal.would_recall(first, first - @now)
-  }
-
-  if unconfirmed_report(self, draft) is some(at) { fail Refusal.would_unconfirm(at, @now - at) }
-  @delay = delay
-}
-
-// The minute of the last step that has been sent, if a command could reach it in `after`.
-fn recalled_step(before: Timeline, after: Timeline) -> Minute? {
-  at = try sequences.latest_by(before.steps, min(before.sent_through(), minutes.last_minute))
-  if at > after.sent_through() { at } else { none }
-}
-
-// The minute of the last report that has arrived, if it would still be on its way in `after`.
-fn unconfirmed_report(before: Timeline, after: Timeline) -> Minute? {
-  heard_through = try Minute.of(before.now - before.delay)
-  at = try before.reports.all().through(heard_through).reversed().first()?.key()
-  if after.arrival_of(at) > after.now { at } else { none }
 }
