@@ -1,5 +1,5 @@
 // The saved state of a rehearsal, and every way that it can change. Nothing here waits.
-part timeline/delay
+part timeline/clock, timeline/delay
 part budget, proofs/timeline
 
 import server/saved_state
@@ -23,8 +23,6 @@ pub type Delay = Minute where it >= 1
 // How many mission seconds pass in a real one. At 0, the clock is held.
 pub type Speed = Int where 0 <= it <= 3_600
 
-const speed_key = 0
-
 pub type Timeline {
   pub readonly now: Minute = 0,
   pub readonly delay: Delay = 20,  // How long light takes, one way.
@@ -34,7 +32,7 @@ pub type Timeline {
   next_id: StepId = 1,
   pub readonly revision: Size = 0,  // This counts the saved changes, so consoles can wait for one.
   // The speed isn't saved, so the server always starts with the clock held, even if it can't write.
-  // Only a table can be unsaved, and this one has at most the row `speed_key`.
+  // Only a table can be unsaved, and this one has at most one row.
   speed_setting: store.Table<Int, Speed, store.Unsaved> = store.Table(),
 }
 
@@ -550,46 +548,4 @@ pub fn Timeline.file_report(edit self, at: Minute, report: Report) -> Report? {
   replaced = @reports.get(at)
   @reports.put(at, report)
   replaced
-}
-
-// ## The clock
-
-pub data MissionClock { now: Minute, speed: Speed }
-
-pub fn Timeline.speed(self) -> Speed { @speed_setting.get(speed_key) else 0 }
-
-pub fn Timeline.clock(self) -> MissionClock { MissionClock { now: @now, speed: @speed() } }
-
-pub fn Timeline.set_speed(edit self, speed: Speed) {
-  claim @speed() == speed
-  claim identical(self, Timeline { ..old self, speed_setting: @speed_setting })
-
-  @speed_setting.put(speed_key, speed)
-}
-
-pub fn Timeline.skip_to(edit self, minute: Minute) {
-  claim succeeds == (minute >= old @now)
-  claim identical(self, if succeeds { Timeline { ..old self, now: minute } } else { old self })
-
-  if minute < @now { fail Refusal.past(@now) }
-  @now = minute
-}
-
-// Adds minutes that were counted from `from`, and returns the new clock. They don't count if an
-// instructor has set the clock since. It's held when it reaches the last minute.
-pub fn Timeline.pass(edit self, elapsed: Size, from: MissionClock) -> MissionClock? {
-  claim if from.speed > 0 and old @now == from.now and (old self).speed() == from.speed {
-    now = min(from.now + elapsed, minutes.last_minute)
-    speed = if now == minutes.last_minute { 0 } else { from.speed }
-    identical(self, Timeline { ..old self, now, speed_setting: @speed_setting })
-      and @speed() == speed
-      and result == MissionClock { now, speed }
-  } else {
-    identical(self, old self) and result is none
-  }
-
-  if @speed() == 0 or @clock() != from { return none }
-  @now = min(@now + elapsed, minutes.last_minute)
-  if @now == minutes.last_minute { @set_speed(0) }
-  @clock()
 }
