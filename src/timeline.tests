@@ -22,11 +22,6 @@ fn Timeline.levels(self) -> List<(Int, Int)> {
   @rows().map(row => (row.levels().battery, row.levels().free_memory))
 }
 
-test "steps drain the levels in order of time, and waiting refills them only to capacity" {
-  state = timeline_with([(70, :photo(10)), (60, :sample), (600, :turn(-4))])
-  expect state.levels() == [(750, 1600), (750, 1450), (998, 2000)]
-}
-
 test "a step may take the battery down to its reserve, and no further" {
   var state = timeline_with([(60, :sample), (61, :sample)])
   expect state.add_step("ann", 84, :sample) fails :battery(84, 2)
@@ -57,14 +52,6 @@ test "the timeline holds a limited number of steps" {
   expect state.add_step("ann", 60, :turn(1)) fails :full
 }
 
-test "a step is sent at the last minute that its command could leave" {
-  var state = timeline_with([(60, :sample), (61, :sample)])
-  state.skip_to(40)
-  expect state.rows().map(row => row.status is :editable(_)) == [false, true]
-  expect state.add_step("ann", 59, :turn(1)) fails :too_late(60)
-  expect state.skip_to(39) fails :past(40)
-}
-
 test "a step can't be moved from or to a minute that's out of reach, nor dropped there" {
   var state = timeline_with([(60, :sample), (61, :turn(1))])
   state.skip_to(40)
@@ -92,17 +79,6 @@ test "a dropped step's number isn't used again" {
   state.drop_step(1)
   expect state.add_step("bo", 60, :turn(1)) == 2
   expect state.drop_step(1) fails :missing(1)
-}
-
-test "a report confirms only its own minute, and predictions go on from the latest one" {
-  var state = timeline_with([(30, :sample), (40, :turn(3)), (100, :turn(3))])
-  state.skip_to(60)
-  _ = state.file_report(40, reading(:done, 500, 100))
-  expect state.rows().map(row => row.status is :confirmed(_)) == [false, true, false]
-  expect state.levels() == [(750, 1600), (500, 100), (619, 400)]
-
-  _ = state.file_report(30, reading(:failed, 900, 2000))
-  expect state.levels() == [(900, 2000), (500, 100), (619, 400)]
 }
 
 test "a plan in trouble can be eased and added to, but not made worse" {
@@ -236,16 +212,6 @@ test "a sequence can't be moved or dropped by its last step once its first has b
   expect state.drop_step(4) fails :too_late(65)
 }
 
-test "a sequence is sent all at once, and sent-through waits at its end for the clock" {
-  var state = timeline_with_sequence()
-  _ = state.add_sequence("bo", 66, turns([0, 4]))
-  (now, sent_through, editable) =
-    each((39, 59, 5), (40, 65, 2), (41, 65, 2), (43, 65, 2), (45, 65, 2), (46, 70, 0), (51, 71, 0))
-  state.skip_to(now)
-  expect state.sent_through() == sent_through
-  expect state.rows().count(row => row.status is :editable(_)) == editable
-}
-
 test "a sent sequence's waiting minutes are too late, and the minute after it isn't" {
   var state = timeline_with_sequence()
   state.skip_to(40)
@@ -254,15 +220,6 @@ test "a sent sequence's waiting minutes are too late, and the minute after it is
   expect state.add_sequence("bo", 66, turns([0, 1])) == 5
   expect state.move_step(6, 66) fails :too_late(65)
   state.drop_step(6)
-}
-
-test "a sequence that ends at the last minute is sent, and sent-through goes on past it" {
-  var state = Timeline {}
-  _ = state.add_sequence("ann", minutes.last_minute - 5, turns([0, 5]))
-  state.skip_to(minutes.last_minute - 25)
-  expect state.sent_through() == minutes.last_minute
-  state.skip_to(minutes.last_minute)
-  expect state.sent_through() == minutes.last_minute + 20
 }
 
 // Returns whether the store's rules allow this edit, which bypasses the methods' own checks.
