@@ -7,7 +7,7 @@ pub type Refusal =
   | too_late(sent_through: Int)
   | range
   | taken(at: Minute)
-  | held(at: Minute, sequence: Int)
+  | waiting(at: Minute, sequence: Int)  // The minute is between two steps of that sequence.
   | missing(id: Int)
   | battery(at: Minute, short_by: Int)
   | memory(at: Minute, short_by: Int)
@@ -27,7 +27,7 @@ pub fn Refusal.explain(self) -> Text {
       "too-late commands have already left for every minute through {minutes.format(sent_through)}"
     :range => "range the sequence would end after {minutes.format(minutes.last_minute)}"
     :taken(at) => "taken there is already a step at {minutes.format(at)}"
-    :held(at, sequence) => "taken sequence {sequence} is waiting at {minutes.format(at)}"
+    :waiting(at, sequence) => "taken sequence {sequence} is waiting at {minutes.format(at)}"
     :missing(id) => "missing there is no step {id}"
     :battery(at, short_by) =>
       "battery the step at {minutes.format(at)} would end {short_by} Wh below the reserve"

@@ -1,5 +1,6 @@
 // Proves that a report on its way makes no difference to what a planner is sent. Each function does
-// the same thing in two rehearsals, and compares them. Nothing calls these.
+// the same thing in two rehearsals, and compares them. Nothing calls these. Their results are
+// ProofOnly, so that a comparison can use spec functions.
 import ./commands
 import ./mirror { Mirror }
 import ./protocol { Command }
@@ -73,12 +74,13 @@ pub fn updates_agree(
 }
 
 // A console isn't sent even a NOW line when a report sets off.
-pub fn filing_is_silent(before: Timeline, after: Timeline, edit console: Mirror) -> Bool
+pub fn filing_is_silent(before: Timeline, after: Timeline, edit console: Mirror) -> ProofOnly<Bool>
     fails nothing {
   proved require timeline.look_the_same(before, after), console.is_behind(before)
   claim result
 
   proof timeline.same_rows(before, after)
   _ = console.catch_up(before)
-  console.catch_up(after).is_empty()
+  update = console.catch_up(after)
+  proof_only(update.is_empty())
 }

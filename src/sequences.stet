@@ -21,6 +21,7 @@ fn is_sequence(cues: [Cue]) -> Bool {
     and every i in 1..cues.size { cues[i - 1].offset < cues[i].offset }
 }
 
+// The steps of a timeline, by their minutes.
 pub type Plan = store.Table<Minute, Step>
 
 // Both minutes have a step of the same sequence.
@@ -133,7 +134,7 @@ pub fn check_free(plan: Plan, first: Minute, last: Minute) {
   claim if splits_none(plan) { succeeds == is_free(plan, first, last) }
 
   if plan.has(first) { fail Refusal.taken(first) }
-  if unfinished_at(plan, first) is some(waiting) { fail Refusal.held(first, waiting.sequence) }
+  if unfinished_at(plan, first) is some(around) { fail Refusal.waiting(first, around.sequence) }
   if first_after(plan, first) is some(at) and at <= last { fail Refusal.taken(at) }
 }
 

@@ -1,5 +1,5 @@
-// Handles one console's connection. A command gets its reply only once it's safely on disk, and a
-// console is only shown what's on disk.
+// Handles one console's connection. A command gets its reply, and consoles are shown its change,
+// only once the store has saved it. The exception is the speed, which is only kept in memory.
 import error
 import net
 import tasks

@@ -1,3 +1,5 @@
+// The helpers that the tests in timeline/ share. The public ones are for commands.tests too.
+
 pub fn empty() -> Timeline { Timeline {} }
 
 // Does what the store does after each change, and returns whether its rules allow the change.

@@ -134,18 +134,18 @@ proof fn fewer_steps_use_less(before: Timeline, after: Timeline, at: Minute) {
 }
 
 // If a plan makes no trouble, then nor does any part of it.
-proof fn fewer_steps_make_no_trouble(before: Timeline, plan: Timeline, after: Timeline) {
-  claim if (identical(plan, before) or makes_no_trouble(before, plan))
-      and has_no_more_steps(after, plan) {
+proof fn fewer_steps_make_no_trouble(before: Timeline, edited: Timeline, after: Timeline) {
+  claim if (identical(edited, before) or makes_no_trouble(before, edited))
+      and has_no_more_steps(after, edited) {
     makes_no_trouble(before, after)
   }
 
-  if has_no_more_steps(after, plan) {
+  if has_no_more_steps(after, edited) {
     prove every at: Minute {
-      after.battery_shortfall(at) <= plan.battery_shortfall(at)
-        and after.memory_shortfall(at) <= plan.memory_shortfall(at)
+      after.battery_shortfall(at) <= edited.battery_shortfall(at)
+        and after.memory_shortfall(at) <= edited.memory_shortfall(at)
     } by {
-      fewer_steps_use_less(plan, after, at)
+      fewer_steps_use_less(edited, after, at)
     }
   }
 }
@@ -159,27 +159,27 @@ proof fn rows_repeat_no_step(state: Timeline) {
 // ## Each kind of edit
 
 proof fn addition_needs_room(state: Timeline, author: Name, at: Minute, action: Action) {
-  claim every plan: Timeline {
-    if state.is_valid() and is_addition(state, plan, author, at, action) {
-      sequences.splits_none(plan.steps) == sequences.is_free(state.steps, at, at)
+  claim every edited: Timeline {
+    if state.is_valid() and is_addition(state, edited, author, at, action) {
+      sequences.splits_none(edited.steps) == sequences.is_free(state.steps, at, at)
     }
   }
 }
 
 proof fn sequence_needs_room(state: Timeline, author: Name, at: Minute, cues: Sequence) {
   spec last = at + cues[cues.size - 1].offset
-  claim every plan: Timeline {
-    if is_sequence_addition(state, plan, author, at, cues) {
-      last <= minutes.last_minute and plan.steps.row(at) != state.steps.row(at)
+  claim every edited: Timeline {
+    if is_sequence_addition(state, edited, author, at, cues) {
+      last <= minutes.last_minute and edited.steps.row(at) != state.steps.row(at)
     }
   }
 
-  claim every plan: Timeline {
-    if state.is_valid() and is_sequence_addition(state, plan, author, at, cues) {
-      sequences.splits_none(plan.steps) == sequences.is_free(state.steps, at, last)
+  claim every edited: Timeline {
+    if state.is_valid() and is_sequence_addition(state, edited, author, at, cues) {
+      sequences.splits_none(edited.steps) == sequences.is_free(state.steps, at, last)
     }
   } by {
-    sequences.placement_splits_unless_free(state.steps, plan.steps, at, last)
+    sequences.placement_splits_unless_free(state.steps, edited.steps, at, last)
   }
 }
 
@@ -208,9 +208,10 @@ proof fn sequence_has_one_outcome(
 ) {
   require is_sequence_addition(state, draft, author, at, cues), differs_only_in_plan(draft, state)
 
-  claim every plan: Timeline {
-    if is_sequence_addition(state, plan, author, at, cues) and differs_only_in_plan(plan, state) {
-      has_no_more_steps(draft, plan)
+  claim every edited: Timeline {
+    if is_sequence_addition(state, edited, author, at, cues)
+        and differs_only_in_plan(edited, state) {
+      has_no_more_steps(draft, edited)
     }
   }
 }
@@ -219,10 +220,10 @@ proof fn move_has_one_outcome(state: Timeline, draft: Timeline, from: Minute, sh
   require sequences.is_shift(state.steps, draft.steps, from, shift),
     differs_only_in_plan(draft, state)
 
-  claim every plan: Timeline {
-    if sequences.is_shift(state.steps, plan.steps, from, shift)
-        and differs_only_in_plan(plan, state) {
-      has_no_more_steps(draft, plan)
+  claim every edited: Timeline {
+    if sequences.is_shift(state.steps, edited.steps, from, shift)
+        and differs_only_in_plan(edited, state) {
+      has_no_more_steps(draft, edited)
     }
   }
 }

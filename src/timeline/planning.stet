@@ -54,33 +54,33 @@ pub spec fn changes_only_after(before: Timeline, after: Timeline, sent_through: 
 
 // The plan differs only at minutes that a command can reach, splits no sequence, and makes no
 // trouble.
-spec fn Timeline.allows(self, plan: Timeline) -> Bool {
-  is_in_time = every at: Minute { @can_reach(at) or plan.steps.row(at) == @steps.row(at) }
-  differs_only_in_plan(plan, self)
+spec fn Timeline.allows(self, edited: Timeline) -> Bool {
+  is_in_time = every at: Minute { @can_reach(at) or edited.steps.row(at) == @steps.row(at) }
+  differs_only_in_plan(edited, self)
     and is_in_time
-    and sequences.splits_none(plan.steps)
-    and makes_no_trouble(self, plan)
+    and sequences.splits_none(edited.steps)
+    and makes_no_trouble(self, edited)
 }
 
 // The limit here and in `can_add_sequence` is README.md's. It's written out so that a slip in
 // `max_steps` can't change the claims.
 pub spec fn Timeline.can_add(self, author: Name, at: Minute, action: Action) -> Bool {
   opaque
-  @steps.size() < 2_000 and any plan: Timeline {
-    is_addition(self, plan, author, at, action) and @allows(plan)
+  @steps.size() < 2_000 and any edited: Timeline {
+    is_addition(self, edited, author, at, action) and @allows(edited)
   }
 }
 
 pub spec fn Timeline.can_add_sequence(self, author: Name, at: Minute, cues: Sequence) -> Bool {
   opaque
-  @steps.size() + cues.size <= 2_000 and any plan: Timeline {
-    is_sequence_addition(self, plan, author, at, cues) and @allows(plan)
+  @steps.size() + cues.size <= 2_000 and any edited: Timeline {
+    is_sequence_addition(self, edited, author, at, cues) and @allows(edited)
   }
 }
 
 pub spec fn Timeline.can_move(self, id: StepId, to: Minute) -> Bool {
   opaque
-  @can_reach(to) and any plan: Timeline { is_move(self, plan, id, to) and @allows(plan) }
+  @can_reach(to) and any edited: Timeline { is_move(self, edited, id, to) and @allows(edited) }
 }
 
 pub spec fn Timeline.can_drop(self, id: StepId) -> Bool {
@@ -233,12 +233,12 @@ fn Timeline.adopt(edit self, take draft: Timeline) {
   claim if forecast.is_safe((old self).rows()) { forecast.is_safe(@rows()) }
 
   // It only refuses if no plan with the draft's steps would do.
-  claim every plan: Timeline {
-    if fails and (old self).has_unique_ids() and has_no_more_steps(draft, plan) {
-      not makes_no_trouble(old self, plan)
+  claim every edited: Timeline {
+    if fails and (old self).has_unique_ids() and has_no_more_steps(draft, edited) {
+      not makes_no_trouble(old self, edited)
     }
   } by {
-    fewer_steps_make_no_trouble(old self, plan, draft)
+    fewer_steps_make_no_trouble(old self, edited, draft)
   }
 
   proof forecasts_decide_trouble(self, draft)

@@ -93,7 +93,7 @@ test "a sequence's steps get the next numbers, and the first is the sequence's" 
 test "nothing is added or moved into a sequence's minutes" {
   var state = timeline_with_sequence()
   at: Minute = each(60..=65)
-  expected: Refusal = if at is 62..=64 { :held(at, 2) } else { :taken(at) }
+  expected: Refusal = if at is 62..=64 { :waiting(at, 2) } else { :taken(at) }
   expect refusal_of(() => { _ = state.add_step("bo", at, :turn(3)) }) == expected
   expect refusal_of(() => state.move_step(1, at)) == expected
   expect refusal_of(() => { _ = state.add_sequence("bo", at, turns([0, 1])) }) == expected
@@ -156,7 +156,7 @@ test "a move is refused for where any part of the sequence would land" {
   expect state.move_step(4, each(0, 25)) fails :too_late(20)
   expect state.move_step(2, minutes.last_minute - 4) fails :range
   expect state.move_step(2, each(45, 47)) fails :taken(50)
-  expect state.move_step(4, 115) fails :held(110, 5)
+  expect state.move_step(4, 115) fails :waiting(110, 5)
   expect state.layout() == before
 }
 
