@@ -66,12 +66,7 @@ pub fn run(edit state: Timeline, member: Member, command: Command) -> Text {
     state.steps.row(at) is some(step) and step.sequence == step.id and result == "OK {step.id}"
   }
 
-  claim if succeeds and member.role is :planner { timeline.makes_no_trouble(old state, state) }
-
-  claim if succeeds and member.role is :planner {
-    timeline.is_orderly(old state, state)
-      and timeline.changes_only_after(old state, state, (old state).sent_through())
-  }
+  claim if succeeds and member.role is :planner { timeline.is_sound_edit(old state, state) }
 
   // Whatever else the rehearsal holds, an instructor can say how a step ended.
   claim if command is :report(at, report) and (old state).awaits_report(at) {

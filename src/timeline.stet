@@ -3,6 +3,7 @@
 // does any input or output, so each is one change for the store to save.
 part timeline/clock
 part timeline/delay
+part timeline/edits
 part timeline/planning
 part timeline/reports
 part timeline/rows

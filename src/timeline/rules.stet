@@ -38,11 +38,8 @@ pub Timeline is saved_state.Stored {
 
     // These read the whole plan, so they're proved of every change but aren't tested as it runs.
     if not tx.skips_proof {
-      proved require if before.has_unique_ids() { after.has_unique_ids() }
-      proved require reuses_no_id(before, after)
+      proved require is_orderly(before, after)
       proved require identical(after.steps, before.steps) or makes_no_trouble(before, after)
-      proved require if before.is_valid() { after.is_valid() }
-      proved require if before.is_valid() { keeps_sequences(before, after) }
       proved require if before.is_valid() { recalls_no_step(before, after) }
       proved require unconfirms_no_report(before, after)
     }
@@ -78,7 +75,7 @@ pub proof fn single_steps_are_valid(state: Timeline) {
   claim state.is_valid()
 }
 
-// The edit keeps the rules on numbers and sequences.
+// The change keeps the rules on numbers and sequences.
 pub spec fn is_orderly(before: Timeline, after: Timeline) -> Bool {
   (if before.has_unique_ids() { after.has_unique_ids() })
     and reuses_no_id(before, after)
