@@ -12,17 +12,22 @@ EXCHANGE = re.compile(r"^    (ann|ivy)> (.*\n)((?:    [A-Z].*\n)*)", re.MULTILIN
 exchanges = EXCHANGE.findall((Path(__file__).parent.parent / "README.md").read_text())
 assert exchanges, "README.md has no examples"
 
-with running_server():
-    consoles = {}
+with running_server() as server:
+    sockets, screens = {}, {}
     for name, typed, shown in exchanges:
-        is_signing_in = name not in consoles
+        is_signing_in = name not in sockets
         if is_signing_in:
-            consoles[name] = socket.create_connection(("127.0.0.1", PORT), timeout=60).makefile("rw")
-        consoles[name].write(typed)
-        consoles[name].flush()
+            sockets[name] = socket.create_connection(("127.0.0.1", PORT), timeout=60)
+            screens[name] = sockets[name].makefile()
+        sockets[name].sendall(typed.encode())
 
         reply, *update = [line.lstrip() for line in shown.splitlines(keepends=True)]
-        assert (line := consoles[name].readline()) == reply, (typed, line)
-        for watcher in [name] if is_signing_in else consoles:
+        assert (line := screens[name].readline()) == reply, (typed, line)
+        for watcher in [name] if is_signing_in else screens:
             for expected in update:
-                assert (line := consoles[watcher].readline()) == expected, (typed, watcher, line)
+                assert (line := screens[watcher].readline()) == expected, (typed, watcher, line)
+
+    # Nothing more was sent after the last example.
+    server.terminate()
+    for screen in screens.values():
+        assert (line := screen.readline()) == "BYE the server is stopping\n", line
